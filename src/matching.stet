@@ -1,0 +1,121 @@
+// Deferred acceptance. In each round, everyone without a seat tries their next choice, and each
+// club holds the best applicants that it has seen so far.
+import ./school { Club, School }
+
+// What a club told an applicant.
+pub type Answer =
+  | held(seat: Size)  // This seat was free.
+  | held_instead_of(seat: Size, bumped: Size)
+  | full(last_holder: Size)  // Even the lowest of its holders comes first.
+  | no_seats
+
+// One applicant's try at one club. `choice` is the club's position in their ranking, from 0.
+pub data Event { round: Int, applicant: Size, choice: Size, club: Size, answer: Answer }
+
+// `benches` has each club's holders at the end, by seat.
+pub data Run { benches: List<List<Size>>, events: List<Event> }
+
+// Whom the event left without a seat, if anyone.
+pub fn Event.turned_away(self) -> Size? {
+  match @answer {
+    :held(_) => none
+    :held_instead_of(_, bumped) => bumped
+    :full(_) | :no_seats => @applicant
+  }
+}
+
+// An applicant is at the first choice that hasn't turned them away, and may have a seat there.
+data Progress { choice: Size = 0, seat: Size? = none }
+
+data State { benches: List<List<Size>>, progress: List<Progress>, events: List<Event> }
+
+fn State.is_waiting(self, school: School, applicant: Size) -> Bool {
+  progress = @progress[applicant]
+  progress.seat is none and progress.choice < school.applicants[applicant].choices.size
+}
+
+fn State.next_club(self, school: School, applicant: Size) -> Size {
+  school.applicants[applicant].choices[@progress[applicant].choice]
+}
+
+// The seat of the holder whom the club would release first.
+fn lowest_seat(club: Club, bench: [Size]) -> Size {
+  require not bench.is_empty()
+
+  var lowest: Size = 0
+  for seat, holder in bench {
+    if club.prefers(bench[lowest], holder) { lowest = seat }
+  }
+
+  lowest
+}
+
+fn answer_for(club: Club, bench: [Size], applicant: Size) -> Answer {
+  if bench.size < club.capacity { return :held(bench.size) }
+  if bench.is_empty() { return :no_seats }
+  seat = lowest_seat(club, bench)
+  if club.prefers(applicant, bench[seat]) {
+    :held_instead_of(seat, bench[seat])
+  } else {
+    :full(bench[seat])
+  }
+}
+
+fn State.try_next_choice(edit self, school: School, applicant: Size, round: Int) {
+  choice = @progress[applicant].choice
+  club = @next_club(school, applicant)
+  answer = answer_for(school.clubs[club], @benches[club], applicant)
+  match answer {
+    :held(seat) => {
+      @benches[club].push(applicant)
+      @progress[applicant].seat = seat
+    }
+    :held_instead_of(seat, bumped) => {
+      @benches[club][seat] = applicant
+      @progress[applicant].seat = seat
+      @progress[bumped] = Progress { choice: @progress[bumped].choice + 1 }
+    }
+    :full(_) | :no_seats => @progress[applicant].choice += 1
+  }
+
+  @events.push(Event { round, applicant, choice, club, answer })
+}
+
+// Everyone who has no seat and still has a club to try.
+fn State.waiting(self, school: School) -> List<Size> {
+  var waiting = List<Size>()
+  for applicant in 0..school.applicants.size {
+    if @is_waiting(school, applicant) { waiting.push(applicant) }
+  }
+
+  waiting
+}
+
+// Each club answers its best newcomer first. So nobody is held and bumped in one round, and whoever
+// an explanation names is still on the bench when the round ends.
+fn State.in_answering_order(self, school: School, waiting: [Size]) -> List<Size> {
+  waiting.sorted_by(applicant => {
+    club = @next_club(school, applicant)
+    (club, school.clubs[club].priority_key(applicant))
+  })
+}
+
+pub fn run(school: School) -> Run {
+  var state = State {
+    benches: List.filled(school.clubs.size, List<Size>()),
+    progress: List.filled(school.applicants.size, Progress {}),
+    events: [],
+  }
+
+  var round = 0
+  loop {
+    waiting = state.waiting(school)
+    if waiting.is_empty() { break }
+    round += 1
+    for applicant in state.in_answering_order(school, waiting) {
+      state.try_next_choice(school, applicant, round)
+    }
+  }
+
+  Run { benches: state.benches, events: state.events }
+}

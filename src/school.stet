@@ -1,0 +1,43 @@
+// What the organizer supplies: the applicants with their rankings, and the clubs with their
+// capacities and priorities. Applicants and clubs are known by their positions in the two lists.
+
+pub data Applicant {
+  name: Text,
+  choices: List<Size>,  // clubs, with the favorite first
+}
+
+pub data Club {
+  name: Text,
+  capacity: Size,
+  priorities: Map<Size, Size>,  // each listed applicant's position, where 0 is the top
+}
+
+pub data School { title: Text, applicants: List<Applicant>, clubs: List<Club> }
+  where every applicant in applicants {
+    every club in applicant.choices { club < clubs.size }
+  }
+
+// Orders applicants as the club does, with the lowest key first. Those on its list come before all
+// the others, who follow in sign-up order.
+pub fn Club.priority_key(self, applicant: Size) -> (Int, Int) {
+  (@priorities.get(applicant) else Int.max_value(), applicant)
+}
+
+pub fn Club.prefers(self, one: Size, other: Size) -> Bool {
+  claim result == match (@priorities.get(one), @priorities.get(other)) {
+    (some(first), some(second)) => first < second or (first == second and one < other)
+    (some(_), none) => true
+    (none, some(_)) => false
+    (none, none) => one < other
+  }
+
+  @priority_key(one) < @priority_key(other)
+}
+
+test "a club prefers those on its list, and then goes by sign-up order" {
+  club = Club { name: "Chess", capacity: 1, priorities: Map.of_pairs([(3, 0), (1, 1)]) }
+  applicants: List<Size> = [0, 1, 2, 3]
+  expect applicants.sorted_by(applicant => club.priority_key(applicant)) == [3, 1, 0, 2]
+  expect club.prefers(3, 1) and club.prefers(1, 0) and club.prefers(0, 2)
+  expect not club.prefers(2, 0) and not club.prefers(1, 1)
+}
