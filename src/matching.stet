@@ -1,6 +1,9 @@
 // Deferred acceptance. In each round, everyone without a seat tries their next choice, and each
 // club holds the best applicants that it has seen so far.
 import ./school { Club, School }
+import ./promises
+
+part proofs/matching
 
 // What a club told an applicant.
 pub type Answer =
@@ -41,9 +44,14 @@ fn State.next_club(self, school: School, applicant: Size) -> Size {
 // The seat of the holder whom the club would release first.
 fn lowest_seat(club: Club, bench: [Size]) -> Size {
   require not bench.is_empty()
+  claim result < bench.size
+  claim every holder in bench { not club.prefers(bench[result], holder) }
 
   var lowest: Size = 0
   for seat, holder in bench {
+    invariant lowest < bench.size
+    invariant every earlier in 0..seat { not club.prefers(bench[lowest], bench[earlier]) }
+
     if club.prefers(bench[lowest], holder) { lowest = seat }
   }
 
@@ -51,6 +59,9 @@ fn lowest_seat(club: Club, bench: [Size]) -> Size {
 }
 
 fn answer_for(club: Club, bench: [Size], applicant: Size) -> Answer {
+  proved require bench.size <= club.capacity and not bench.has(applicant)
+  claim promises.is_true_answer(club, bench, applicant, result)
+
   if bench.size < club.capacity { return :held(bench.size) }
   if bench.is_empty() { return :no_seats }
   seat = lowest_seat(club, bench)
@@ -62,6 +73,16 @@ fn answer_for(club: Club, bench: [Size], applicant: Size) -> Answer {
 }
 
 fn State.try_next_choice(edit self, school: School, applicant: Size, round: Int) {
+  proved require @is_sound(school)
+  proved require applicant < school.applicants.size and @is_waiting(school, applicant)
+  claim @has_sizes_of(school)
+  claim @holders_know_their_seats(school)
+  claim @seats_are_real(school)
+  claim @refusals_stand(school)
+  claim every other in 0..school.applicants.size {
+    if other != applicant and (old self).is_waiting(school, other) { @is_waiting(school, other) }
+  }
+
   choice = @progress[applicant].choice
   club = @next_club(school, applicant)
   answer = answer_for(school.clubs[club], @benches[club], applicant)
@@ -83,8 +104,26 @@ fn State.try_next_choice(edit self, school: School, applicant: Size, round: Int)
 
 // Everyone who has no seat and still has a club to try.
 fn State.waiting(self, school: School) -> List<Size> {
+  proved require @has_sizes_of(school)
+  claim every applicant in result {
+    applicant < school.applicants.size and @is_waiting(school, applicant)
+  }
+
+  claim every applicant in 0..school.applicants.size {
+    if @is_waiting(school, applicant) { result.has(applicant) }
+  }
+
+  claim has_no_repeats(result)
+
   var waiting = List<Size>()
   for applicant in 0..school.applicants.size {
+    invariant every found in waiting { found < applicant and @is_waiting(school, found) }
+    invariant every earlier in 0..applicant {
+      if @is_waiting(school, earlier) { waiting.has(earlier) }
+    }
+
+    invariant has_no_repeats(waiting)
+
     if @is_waiting(school, applicant) { waiting.push(applicant) }
   }
 
@@ -94,6 +133,11 @@ fn State.waiting(self, school: School) -> List<Size> {
 // Each club answers its best newcomer first. So nobody is held and bumped in one round, and whoever
 // an explanation names is still on the bench when the round ends.
 fn State.in_answering_order(self, school: School, waiting: [Size]) -> List<Size> {
+  proved require has_no_repeats(waiting)
+  claim has_no_repeats(result)
+  claim result.size == waiting.size
+  claim every applicant in result { waiting.has(applicant) }
+
   waiting.sorted_by(applicant => {
     club = @next_club(school, applicant)
     (club, school.clubs[club].priority_key(applicant))
@@ -101,6 +145,11 @@ fn State.in_answering_order(self, school: School, waiting: [Size]) -> List<Size>
 }
 
 pub fn run(school: School) -> Run {
+  claim promises.is_within_capacity(school, result.benches)
+  claim promises.nobody_sits_twice(result.benches)
+  claim promises.places_were_asked_for(school, result.benches)
+  claim promises.is_stable(school, result.benches)
+
   var state = State {
     benches: List.filled(school.clubs.size, List<Size>()),
     progress: List.filled(school.applicants.size, Progress {}),
@@ -109,10 +158,16 @@ pub fn run(school: School) -> Run {
 
   var round = 0
   loop {
+    invariant state.is_sound(school)
+
     waiting = state.waiting(school)
     if waiting.is_empty() { break }
     round += 1
-    for applicant in state.in_answering_order(school, waiting) {
+    order = state.in_answering_order(school, waiting)
+    for at, applicant in order {
+      invariant state.is_sound(school)
+      invariant every later in at..order.size { state.is_waiting(school, order[later]) }
+
       state.try_next_choice(school, applicant, round)
     }
   }

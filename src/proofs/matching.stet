@@ -1,0 +1,57 @@
+// What holds between any two tries. The promises follow from it once nobody is waiting.
+part of matching
+
+spec fn State.is_sound(self, school: School) -> Bool {
+  @has_sizes_of(school)
+    and @holders_know_their_seats(school)
+    and @seats_are_real(school)
+    and @refusals_stand(school)
+}
+
+spec fn State.has_sizes_of(self, school: School) -> Bool {
+  promises.is_within_capacity(school, @benches)
+    and @progress.size == school.applicants.size
+    and every applicant in 0..@progress.size {
+      @progress[applicant].choice <= school.applicants[applicant].choices.size
+    }
+}
+
+spec fn State.holders_know_their_seats(self, school: School) -> Bool {
+  @has_sizes_of(school) and every club in 0..@benches.size {
+    every seat in 0..@benches[club].size {
+      holder = @benches[club][seat]
+      holder < @progress.size
+        and @progress[holder].seat == seat
+        and @progress[holder].choice < school.applicants[holder].choices.size
+        and school.applicants[holder].choices[@progress[holder].choice] == club
+    }
+  }
+}
+
+spec fn State.seats_are_real(self, school: School) -> Bool {
+  @has_sizes_of(school) and every applicant in 0..@progress.size {
+    if @progress[applicant].seat is some(seat) {
+      choices = school.applicants[applicant].choices
+      choice = @progress[applicant].choice
+      choice < choices.size
+        and seat < @benches[choices[choice]].size
+        and @benches[choices[choice]][seat] == applicant
+    }
+  }
+}
+
+// A club only ever trades up, so one that has turned someone away stays out of their reach.
+spec fn State.refusals_stand(self, school: School) -> Bool {
+  @has_sizes_of(school) and every applicant in 0..@progress.size {
+    every choice in 0..@progress[applicant].choice {
+      club = school.applicants[applicant].choices[choice]
+      promises.is_out_of_reach(school.clubs[club], @benches[club], applicant)
+    }
+  }
+}
+
+spec fn has_no_repeats(applicants: [Size]) -> Bool {
+  every later in 0..applicants.size {
+    every earlier in 0..later { applicants[earlier] != applicants[later] }
+  }
+}
