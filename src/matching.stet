@@ -20,6 +20,8 @@ pub data Run { benches: List<List<Size>>, events: List<Event> }
 
 // Whom the event left without a seat, if anyone.
 pub fn Event.turned_away(self) -> Size? {
+  claim every someone: Size { (result == someone) == promises.turns_away(self, someone) }
+
   match @answer {
     :held(_) => none
     :held_instead_of(_, bumped) => bumped
@@ -79,6 +81,9 @@ fn State.try_next_choice(edit self, school: School, applicant: Size, round: Int)
   claim @holders_know_their_seats(school)
   claim @seats_are_real(school)
   claim @refusals_stand(school)
+  claim @agrees_with_events(school)
+  claim promises.is_true_history(school, @events)
+  claim @tries_left(school) < (old self).tries_left(school)
   claim every other in 0..school.applicants.size {
     if other != applicant and (old self).is_waiting(school, other) { @is_waiting(school, other) }
   }
@@ -149,6 +154,9 @@ pub fn run(school: School) -> Run {
   claim promises.nobody_sits_twice(result.benches)
   claim promises.places_were_asked_for(school, result.benches)
   claim promises.is_stable(school, result.benches)
+  claim promises.is_true_history(school, result.events)
+  claim promises.history_explains(school, result.events, result.benches)
+  claim terminates
 
   var state = State {
     benches: List.filled(school.clubs.size, List<Size>()),
@@ -159,13 +167,16 @@ pub fn run(school: School) -> Run {
   var round = 0
   loop {
     invariant state.is_sound(school)
+    decreases state.tries_left(school)
 
+    spec tries_at_start = state.tries_left(school)
     waiting = state.waiting(school)
     if waiting.is_empty() { break }
     round += 1
     order = state.in_answering_order(school, waiting)
     for at, applicant in order {
       invariant state.is_sound(school)
+      invariant state.tries_left(school) <= tries_at_start - at
       invariant every later in at..order.size { state.is_waiting(school, order[later]) }
 
       state.try_next_choice(school, applicant, round)

@@ -1,5 +1,5 @@
 // What a run promises, in the words of the spec. These are only for claims, and are never built.
-import ./matching { Answer }
+import ./matching { Answer, Event }
 import ./school { Club, School }
 
 pub spec fn is_within_capacity(school: School, benches: [List<Size>]) -> Bool {
@@ -63,4 +63,58 @@ pub spec fn is_true_answer(club: Club, bench: [Size], applicant: Size, answer: A
       is_out_of_reach(club, bench, applicant) and is_lowest(club, bench, last_holder)
     :no_seats => club.capacity == 0
   }
+}
+
+// Who is on the club's bench, for someone who has only the events to go by.
+pub spec fn bench_after(events: [Event], club: Int) -> [Size] {
+  event = events.last() else return []
+  bench = bench_after(events[..events.size - 1], club)
+  if event.club != club { return bench }
+  match event.answer {
+    :held(_) => bench + [event.applicant]
+    :held_instead_of(seat, _) if seat < bench.size => bench.with_item_at(seat, event.applicant)
+    else => bench
+  }
+}
+
+pub spec fn turns_away(event: Event, applicant: Int) -> Bool {
+  (event.answer is :held_instead_of(_, bumped) and bumped == applicant)
+    or (event.answer is :full(_) | :no_seats and event.applicant == applicant)
+}
+
+pub spec fn refusal_count(events: [Event], applicant: Int) -> Int {
+  events.count(event => turns_away(event, applicant))
+}
+
+// The applicant tried the best club that hadn't turned them away, and got a true answer.
+spec fn is_true_event(school: School, earlier: [Event], event: Event) -> Bool {
+  event.applicant < school.applicants.size
+    and event.choice == refusal_count(earlier, event.applicant)
+    and school.applicants[event.applicant].choices.get(event.choice) == event.club
+    and is_true_answer(
+      school.clubs[event.club],
+      bench_after(earlier, event.club),
+      event.applicant,
+      event.answer,
+    )
+}
+
+pub spec fn is_true_history(school: School, events: [Event]) -> Bool {
+  event = events.last() else return true
+  earlier = events[..events.size - 1]
+  is_true_history(school, earlier) and is_true_event(school, earlier, event)
+}
+
+// The events lead to these benches, and they turn each applicant away once for every club that the
+// applicant ranked above their place. For someone with no place, that's every club they ranked.
+pub spec fn history_explains(school: School, events: [Event], benches: [List<Size>]) -> Bool {
+  benches.size == school.clubs.size
+    and (every club in 0..benches.size { benches[club] == bench_after(events, club) })
+    and every applicant in 0..school.applicants.size {
+      choices = school.applicants[applicant].choices
+      refusals = refusal_count(events, applicant)
+      refusals <= choices.size
+        and (every choice in 0..refusals { not benches[choices[choice]].has(applicant) })
+        and (refusals == choices.size or benches[choices[refusals]].has(applicant))
+    }
 }

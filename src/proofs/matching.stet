@@ -6,6 +6,8 @@ spec fn State.is_sound(self, school: School) -> Bool {
     and @holders_know_their_seats(school)
     and @seats_are_real(school)
     and @refusals_stand(school)
+    and @agrees_with_events(school)
+    and promises.is_true_history(school, @events)
 }
 
 spec fn State.has_sizes_of(self, school: School) -> Bool {
@@ -48,6 +50,27 @@ spec fn State.refusals_stand(self, school: School) -> Bool {
       promises.is_out_of_reach(school.clubs[club], @benches[club], applicant)
     }
   }
+}
+
+spec fn State.agrees_with_events(self, school: School) -> Bool {
+  @has_sizes_of(school)
+    and (every club in 0..@benches.size { @benches[club] == promises.bench_after(@events, club) })
+    and every applicant in 0..@progress.size {
+      @progress[applicant].choice == promises.refusal_count(@events, applicant)
+    }
+}
+
+// Each try uses up one choice of one applicant.
+spec fn State.tries_left(self, school: School) -> Int {
+  range_list(0, @progress.size).sum(applicant => tries_left_for(school, @progress, applicant))
+}
+
+spec fn tries_left_for(school: School, progress: [Progress], applicant: Int) -> Int {
+  claim result >= 0
+
+  if not (0 <= applicant < progress.size and applicant < school.applicants.size) { return 0 }
+  used = progress[applicant].choice + Int(progress[applicant].seat is not none)
+  max(school.applicants[applicant].choices.size - used, 0)
 }
 
 spec fn has_no_repeats(applicants: [Size]) -> Bool {
