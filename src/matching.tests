@@ -10,9 +10,9 @@ test "a bump sets off a chain, and someone runs out of choices" {
       Applicant { name: "Cy", choices: [1, 2] },
     ],
     clubs: [
-      samples.club("Art", 1, [1, 0]),
-      samples.club("Band", 1, []),
-      samples.club("Chess", 0, []),
+      Club.listing("Art", 1, [1, 0]),
+      Club.listing("Band", 1, []),
+      Club.listing("Chess", 0, []),
     ],
   }
 

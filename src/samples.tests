@@ -14,18 +14,12 @@ fn distinct_below(picks: [Few], limit: Size) -> List<Size> {
   found
 }
 
-pub fn club(name: Str, capacity: Size, listed: [Size]) -> Club {
-  var priorities = Map<Size, Size>()
-  for position, applicant in listed { priorities[applicant] = position }
-  Club { name, capacity, priorities }
-}
-
 // Has up to six applicants, named A0, A1 and so on, and up to four clubs, named from C0.
 pub fn Sketch.school(self) -> School {
   rankings = @rankings.first_items(6)
   var clubs = List<Club>(), applicants = List<Applicant>()
   for at, (capacity, listed) in @clubs.first_items(4) {
-    clubs.push(club("C{at}", capacity, distinct_below(listed, rankings.size)))
+    clubs.push(Club.listing("C{at}", capacity, distinct_below(listed, rankings.size)))
   }
 
   for at, ranking in rankings {

@@ -17,6 +17,13 @@ pub data School { title: Text, applicants: List<Applicant>, clubs: List<Club> }
     every club in applicant.choices { club < clubs.size }
   }
 
+// `listed` has applicants in order of priority, with the highest first.
+pub fn Club.listing(name: Str, capacity: Size, listed: [Size]) -> Club {
+  var priorities = Map<Size, Size>()
+  for position, applicant in listed { priorities[applicant] = position }
+  Club { name, capacity, priorities }
+}
+
 // Orders applicants as the club does, with the lowest key first. Those on its list come before all
 // the others, who follow in sign-up order.
 pub fn Club.priority_key(self, applicant: Size) -> (Int, Int) {
@@ -35,7 +42,7 @@ pub fn Club.prefers(self, one: Size, other: Size) -> Bool {
 }
 
 test "a club prefers those on its list, and then goes by sign-up order" {
-  club = Club { name: "Chess", capacity: 1, priorities: Map.of_pairs([(3, 0), (1, 1)]) }
+  club = Club.listing("Chess", 1, [3, 1])
   applicants: List<Size> = [0, 1, 2, 3]
   expect applicants.sorted_by(applicant => club.priority_key(applicant)) == [3, 1, 0, 2]
   expect club.prefers(3, 1) and club.prefers(1, 0) and club.prefers(0, 2)

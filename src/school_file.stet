@@ -1,0 +1,119 @@
+// Reads the organizer's file, whose lines may come in any order:
+//
+//     title: Maple Street School
+//     club Chess, 2 seats: Ben, Ada
+//     applicant Ada: Chess, Drama
+import unicode
+import ./school { Applicant, Club, School }
+
+pub data Mistake { line: Int, message: Text }
+
+const default_title = "Who gets which spot"
+
+// A club's line or an applicant's, with the names in its list not yet looked up.
+data Entry { line: Int, name: Text, listed: List<Text> }
+
+// The clubs, or the applicants.
+type Register { kind: Text, entries: List<Entry> = [], positions: Map<Text, Size> = Map() }
+
+fn Register.add(edit self, line: Int, name: Str, list: Str) {
+  listed: List<Text> = if unicode.trim(list).is_empty() {
+    []
+  } else {
+    list.split(',').map(item => read_name(line, item))
+  }
+
+  entry = Entry { line, name: read_name(line, name), listed }
+  key = unicode.name_key(entry.name)
+  if @positions.get(key) is some(earlier) {
+    fail Mistake {
+      line,
+      message: "the {@kind} \"{entry.name}\" is already on line {@entries[earlier].line}",
+    }
+  }
+
+  @positions[key] = @entries.size
+  @entries.push(entry)
+}
+
+// Finds everything that an entry of the other register lists.
+fn Register.look_up(self, entry: Entry) -> List<Size> {
+  var found = Set<Size>()
+  for name in entry.listed {
+    position = @positions.get(unicode.name_key(name))
+      else fail Mistake { line: entry.line, message: "there is no {@kind} named \"{name}\"" }
+    if not found.add(position) {
+      fail Mistake { line: entry.line, message: "\"{name}\" is in this list twice" }
+    }
+  }
+
+  found.keys()
+}
+
+fn read_words(line: Int, text: Str) -> Text {
+  words = unicode.words(text).join(" ")
+  if words.char_list().any(char => char.is_unsafe_to_print()) {
+    fail Mistake { line, message: "this line has a control character" }
+  }
+
+  words
+}
+
+fn read_name(line: Int, text: Str) -> Text {
+  name = read_words(line, text)
+  if name.is_empty() { fail Mistake { line, message: "a name is missing" } }
+  if name.has(',') or name.has(':') {
+    fail Mistake { line, message: "the name \"{name}\" can't have a comma or a colon" }
+  }
+
+  name
+}
+
+fn read_capacity(text: Str) -> Size? {
+  [digits, unit] = unicode.words(text) else return none
+  if unicode.lower(unit) is not "seat" | "seats" { return none }
+  Size.of(try digits.parse_digits(10))
+}
+
+pub fn parse(text: Str) -> School {
+  var title: Text? = none, capacities = List<Size>()
+  var clubs = Register { kind: "club" }, applicants = Register { kind: "applicant" }
+  for index, raw in text.trim_prefix("\u{feff}").lines() {
+    line = index + 1
+    content = unicode.trim(raw)
+    if content.is_empty() or content.starts_with("#") { continue }
+    (head, some(rest)) = content.cut(':')
+      else fail Mistake { line, message: "this line needs a colon" }
+    (keyword, subject) = unicode.split_prefix_where(head, char => not char.is_space())
+    match unicode.lower(keyword) {
+      "title" if subject.is_blank() => {
+        if title is not none { fail Mistake { line, message: "there is already a title" } }
+        title = read_words(line, rest)
+      }
+      "club" => {
+        (name, seats) = subject.cut_last(',')
+        capacity = read_capacity(seats else "") else fail Mistake {
+          line,
+          message: "a club needs a number of seats, as in \"club Chess, 2 seats:\"",
+        }
+
+        clubs.add(line, name, rest)
+        capacities.push(capacity)
+      }
+      "applicant" => applicants.add(line, subject, rest)
+      else => fail Mistake { line, message: "a line has to start with club, applicant, title or #" }
+    }
+  }
+
+  School {
+    title: title else default_title,
+    applicants: applicants.entries.map(entry => Applicant {
+      name: entry.name,
+      choices: clubs.look_up(entry),
+    }),
+    clubs: List.filled_by(capacities.size, at => {
+      entry = clubs.entries[at]
+      Club.listing(entry.name, capacities[at], applicants.look_up(entry))
+    }),
+  }
+}

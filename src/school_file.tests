@@ -1,0 +1,82 @@
+import ./samples { Sketch }
+
+const example = """
+  # Clubs may name applicants who come later.
+  title: Spring: clubs
+  club Chess, 1 seat: ben, ADA
+
+  Club  Model   trains , 0 seats:
+  applicant Ada: model trains,Chess
+  applicant Ben:
+  """
+
+test "names match whatever their case and spacing" {
+  expected = School {
+    title: "Spring: clubs",
+    applicants: [
+      Applicant { name: "Ada", choices: [1, 0] },
+      Applicant { name: "Ben", choices: [] },
+    ],
+    clubs: [Club.listing("Chess", 1, [1, 0]), Club.listing("Model trains", 0, [])],
+  }
+
+  expect parse(example) == expected
+  expect parse("\u{feff}" + example.replace("\n", "\r\n")) == expected
+}
+
+expect parse("") == School { title: "Who gets which spot", applicants: [], clubs: [] }
+
+fn complaint(text: Str) -> Text {
+  _ = parse(text) catch mistake { return "{mistake.line}: {mistake.message}" }
+  "none"
+}
+
+test "each mistake is reported with its line" {
+  expect complaint("\napplicant Ada") == "2: this line needs a colon"
+  expect complaint("pupil Ada:") == "1: a line has to start with club, applicant, title or #"
+  expect complaint("title: a\ntitle: b") == "2: there is already a title"
+  expect complaint("applicant :") == "1: a name is missing"
+  expect complaint("club Go, 1 seat:\napplicant Ada: Go,") == "2: a name is missing"
+  expect complaint("applicant Li, Ada:") == `1: the name "Li, Ada" can't have a comma or a colon`
+  expect complaint("applicant A\u{1b}da:") == "1: this line has a control character"
+  expect complaint("applicant Ada:\napplicant ADA:")
+    == `2: the applicant "ADA" is already on line 1`
+  expect complaint("club Go, 1 seat:\nclub Go, 2 seats:") == `2: the club "Go" is already on line 1`
+  expect complaint("applicant Ada: Go") == `1: there is no club named "Go"`
+  expect complaint("club Go, 1 seat: Ada") == `1: there is no applicant named "Ada"`
+  expect complaint("club Go, 1 seat:\napplicant Ada: Go, go") == `2: "go" is in this list twice`
+  expect complaint("club Go, 1 seat: Ada, Ada\napplicant Ada:") == `1: "Ada" is in this list twice`
+}
+
+test "a capacity is a whole number of seats" {
+  seats =
+    each("", ", 2", ", -1 seats", ", 1.5 seats", ", two seats", ", 99999999999999999999 seats")
+  expect complaint("club Go{seats}:")
+    == `1: a club needs a number of seats, as in "club Chess, 2 seats:"`
+}
+
+test "a school that's written out reads back the same" (sketch: Sketch) {
+  school = sketch.school()
+  var text = "title: {school.title}\n"
+  for club in school.clubs {
+    names = club.priorities.keys().map(listed => school.applicants[listed].name)
+    text += "club {club.name}, {club.capacity} seats: {names.join(", ")}\n"
+  }
+
+  for applicant in school.applicants {
+    names = applicant.choices.map(club => school.clubs[club].name)
+    text += "applicant {applicant.name}: {names.join(", ")}\n"
+  }
+
+  expect parse(text) == school
+}
+
+test "a damaged file is read, or refused at one of its lines" (position: u16, new_byte: u8) {
+  var bytes = copy example.bytes
+  bytes[Int(position) % bytes.size] = new_byte
+  text = bytes.utf8_lossy()
+  _ = parse(text) catch mistake {
+    expect 1 <= mistake.line <= text.lines().size
+    return
+  }
+}
