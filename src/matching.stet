@@ -18,6 +18,11 @@ pub data Event { round: Int, applicant: Size, choice: Size, club: Size, answer: 
 // `benches` has each club's holders at the end, by seat.
 pub data Run { benches: List<List<Size>>, events: List<Event> }
 
+// The position of the applicant's place in their own ranking, or none if they have no place.
+pub fn Run.choice_won(self, school: School, applicant: Size) -> Size? {
+  school.applicants[applicant].choices.find_where(club => @benches[club].has(applicant))
+}
+
 // Whom the event left without a seat, if anyone.
 pub fn Event.turned_away(self) -> Size? {
   claim every someone: Size { (result == someone) == promises.turns_away(self, someone) }

@@ -1,5 +1,6 @@
 // What the organizer supplies: the applicants with their rankings, and the clubs with their
 // capacities and priorities. Applicants and clubs are known by their positions in the two lists.
+import ./words
 
 pub data Applicant {
   name: Text,
@@ -16,6 +17,10 @@ pub data School { title: Text, applicants: List<Applicant>, clubs: List<Club> }
   where every applicant in applicants {
     every club in applicant.choices { club < clubs.size }
   }
+
+pub fn School.names_of(self, applicants: [Size]) -> Text {
+  words.series(applicants.map(applicant => @applicants[applicant].name))
+}
 
 // `listed` has applicants in order of priority, with the highest first.
 pub fn Club.listing(name: Str, capacity: Size, listed: [Size]) -> Club {

@@ -1,0 +1,41 @@
+// The outcome of a run, in words.
+import ./matching { Run }
+import ./school { School }
+import ./words
+
+pub fn headline(run: Run) -> Text {
+  last = run.events.last() else return "Nobody asked for a club"
+  "Settled after {last.round.with_noun("round", "rounds")}"
+}
+
+pub fn club_line(school: School, run: Run, club: Size) -> Text {
+  bench = run.benches[club]
+  seats = school.clubs[club].capacity.with_noun("seat", "seats")
+  "{school.clubs[club].name} ({bench.size.with_commas()} of {seats}): {school.names_of(bench)}"
+}
+
+pub fn without_place(school: School, run: Run) -> List<Size> {
+  var unplaced = List<Size>()
+  for applicant in 0..school.applicants.size {
+    if run.choice_won(school, applicant) is none { unplaced.push(applicant) }
+  }
+
+  unplaced
+}
+
+pub fn place_of(school: School, run: Run, applicant: Size) -> Text {
+  choice = run.choice_won(school, applicant) else return "no place"
+  club = school.applicants[applicant].choices[choice]
+  "{school.clubs[club].name}, {words.ordinal(choice)} choice"
+}
+
+pub fn report(school: School, run: Run) -> Text {
+  var text = "{school.title}\n{headline(run)}.\n\n"
+  for club in 0..school.clubs.size { text += "{club_line(school, run, club)}\n" }
+  text += "Without a place: {school.names_of(without_place(school, run))}\n\n"
+  for at, applicant in school.applicants {
+    text += "{applicant.name}: {place_of(school, run, at)}\n"
+  }
+
+  text
+}
