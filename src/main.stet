@@ -2,14 +2,17 @@
 import cli
 import io
 import system
+import unicode
 import ./matching
 import ./school { School }
 import ./school_file
+import ./story
 import ./summary
 
 // Assigns clubs by ranked choices, and shows how everyone got their spot.
 type Command =
-  | result(file: cli.File)  // print who gets which spot
+  | result(file: cli.File)             // print who gets which spot
+  | story(file: cli.File, name: Text)  // print one applicant's story
 
 Command is cli.Cli
 
@@ -23,6 +26,12 @@ fn load(file: cli.File) -> School {
   }
 }
 
+fn find_applicant(school: School, name: Str) -> Size {
+  key = unicode.name_key(unicode.words(name).join(" "))
+  school.applicants.find_where(applicant => unicode.name_key(applicant.name) == key)
+    else fail Failure.bad_input("there is no applicant named \"{name}\"")
+}
+
 fn print(text: Str) {
   io.with_stdout(add => add(text)) catch e {
     fail Failure.write_failed("the output is incomplete: {e.text()}")
@@ -34,6 +43,11 @@ fn carry_out(command: Command) {
     :result(file) => {
       school = load(file)
       print(summary.report(school, matching.run(school)))
+    }
+    :story(file, name) => {
+      school = load(file)
+      hero = find_applicant(school, name)
+      print(story.tell(school, matching.run(school), hero).text())
     }
   }
 }

@@ -37,6 +37,19 @@ test "result prints the outcome by club and by applicant" with scenarios {
   })
 }
 
+test "story finds an applicant whatever the case" with scenarios {
+  expected = """
+    Round 1: Ben tries Art (1st choice). It has a free seat, and holds it for Ben.
+    Ben gets Art (1st choice).
+
+    """
+  with_tool(() => {
+    expect run_command("story small bEN") == CommandResult { stdout: expected }
+    expect run_command("story small Zed")
+      == CommandResult { exit_code: 1, stderr: "spots: there is no applicant named \"Zed\"\n" }
+  })
+}
+
 test "each kind of failure has its exit code" with scenarios {
   with_tool(() => {
     expect run_command("result bad")

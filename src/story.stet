@@ -1,0 +1,108 @@
+// One applicant's story, told from the events of the run.
+import ./matching { Event, Run }
+import ./promises
+import ./school { Club, School }
+import ./words
+
+// A closing line names a club's members if it has no more than this many, and else counts them.
+const most_names = 6
+
+pub data Chapter { event: Event, text: Text }
+pub data Story { chapters: List<Chapter>, ending: List<Text> }
+
+pub fn tell(school: School, run: Run, hero: Size) -> Story {
+  // There's one chapter for each of the hero's tries and for each bump, in order, and no other.
+  claim result.chapters.map(chapter => chapter.event)
+    == run.events.filter(event => event.applicant == hero or promises.turns_away(event, hero))
+  claim every chapter in result.chapters { chapter.text == explain(school, chapter.event, hero) }
+
+  events = run.events.filter(event => event.applicant == hero or event.turned_away() == hero)
+  Story {
+    chapters: events.map(event => Chapter { event, text: explain(school, event, hero) }),
+    ending: ending(school, run, hero),
+  }
+}
+
+pub fn Story.text(self) -> Text {
+  var text = ""
+  for chapter in @chapters { text += "Round {chapter.event.round}: {chapter.text}\n" }
+  for line in @ending { text += "{line}\n" }
+  text
+}
+
+// Says why the club put the winner first.
+fn reason(school: School, club: Club, winner: Size, loser: Size) -> Text {
+  winner_name = school.applicants[winner].name
+  loser_name = school.applicants[loser].name
+  high = club.priorities.get(winner)
+    else return "{club.name} lists neither of them, and {winner_name} signed up first."
+  ranking = "{club.name} ranks {winner_name} {words.ordinal(high)}"
+  low = club.priorities.get(loser) else return "{ranking}, and doesn't list {loser_name}."
+  "{ranking} and {loser_name} {words.ordinal(low)}."
+}
+
+fn explain(school: School, event: Event, hero: Size) -> Text {
+  club = school.clubs[event.club]
+  name = school.applicants[event.applicant].name
+  tries = "{name} tries {club.name} ({words.ordinal(event.choice)} choice)"
+  match event.answer {
+    :held(_) => "{tries}. It has a free seat, and holds it for {name}."
+    :held_instead_of(_, bumped) => {
+      bumped_name = school.applicants[bumped].name
+      why = reason(school, club, event.applicant, bumped)
+      if bumped != hero {
+        return "{tries}. It's full, but {name} takes the seat from {bumped_name}. {why}"
+      }
+
+      lowest = if club.capacity == 1 { "" } else { ", the lowest of those it held" }
+      "{club.name} is full when {name} arrives, and bumps {bumped_name}{lowest}. {name} takes the seat. {why}"
+    }
+    :full(holder) => {
+      seat = if club.capacity == 1 {
+        "its only seat"
+      } else {
+        "the last of its {club.capacity.with_commas()} seats"
+      }
+
+      why = reason(school, club, holder, event.applicant)
+      "{tries} and is refused, since {school.applicants[holder].name} has {seat}. {why}"
+    }
+    :no_seats => "{tries} and is refused, since it has no seats."
+  }
+}
+
+// Whoever took a seat may have lost it later, so this says who has each missed club in the end.
+fn ending(school: School, run: Run, hero: Size) -> List<Text> {
+  name = school.applicants[hero].name
+  choices = school.applicants[hero].choices
+  if choices.is_empty() { return ["{name} didn't ask for any club, and has no place."] }
+  won = run.choice_won(school, hero)
+  var lines: List<Text> = [
+    match won {
+      some(choice) =>
+        "{name} gets {school.clubs[choices[choice]].name} ({words.ordinal(choice)} choice)."
+      none => "{name} has no choices left, and gets no place."
+    },
+  ]
+  for club in choices[..won else choices.size] {
+    bench = run.benches[club]
+    if bench.is_empty() { continue }
+    members = if bench.size <= most_names {
+      school.names_of(bench)
+    } else {
+      "{bench.size.with_commas()} others"
+    }
+
+    ahead = if bench.size == 1 {
+      "who is ahead"
+    } else if bench.size == 2 {
+      "both ahead"
+    } else {
+      "all ahead"
+    }
+
+    lines.push("{school.clubs[club].name} ends with {members}, {ahead} of {name} there.")
+  }
+
+  lines
+}

@@ -1,0 +1,110 @@
+import ./matching
+import ./samples { Sketch }
+import ./school_file
+
+fn story_of(file: Str, hero: Size) -> Text {
+  school = school_file.parse(file)
+  tell(school, matching.run(school), hero).text()
+}
+
+const crowded_band = """
+  club Art, 1 seat: Ben, Ada
+  club Band, 2 seats: Ada
+  club Chess, 0 seats:
+  applicant Ada: Art, Band
+  applicant Ben: Art
+  applicant Cy: Band
+  applicant Di: Band, Chess
+  applicant Ed: Band
+  applicant Flo:
+  """
+
+test "a refusal, and then a seat that's taken from someone" {
+  expect story_of(crowded_band, 0).lines() == [
+    "Round 1: Ada tries Art (1st choice) and is refused, since Ben has its only seat. Art ranks Ben 1st and Ada 2nd.",
+    "Round 2: Ada tries Band (2nd choice). It's full, but Ada takes the seat from Di. Band ranks Ada 1st, and doesn't list Di.",
+    "Ada gets Band (2nd choice).",
+    "Art ends with Ben, who is ahead of Ada there.",
+  ]
+}
+
+test "a bump, and then a club with no seats" {
+  expect story_of(crowded_band, 3).lines() == [
+    "Round 1: Di tries Band (1st choice). It has a free seat, and holds it for Di.",
+    "Round 2: Band is full when Ada arrives, and bumps Di, the lowest of those it held. Ada takes the seat. Band ranks Ada 1st, and doesn't list Di.",
+    "Round 3: Di tries Chess (2nd choice) and is refused, since it has no seats.",
+    "Di has no choices left, and gets no place.",
+    "Band ends with Cy and Ada, both ahead of Di there.",
+  ]
+}
+
+test "a refusal that sign-up order decides" {
+  expect story_of(crowded_band, 4).lines()[0]
+    == "Round 1: Ed tries Band (1st choice) and is refused, since Di has the last of its 2 seats. Band lists neither of them, and Di signed up first."
+}
+
+expect story_of(crowded_band, 5) == "Flo didn't ask for any club, and has no place.\n"
+
+test "a large club's members are counted" {
+  var crowd = "club Art, 7 seats:\n"
+  for number in 0..8 { crowd += "applicant P{number}: Art\n" }
+  expect story_of(crowd, 7).ends_with("Art ends with 7 others, all ahead of P7 there.\n")
+}
+
+// Plays the rounds as the textbook does: each club pools its holders and newcomers, and keeps the
+// best. Returns each club's holders after each round, with the best first.
+fn model_rounds(school: School) -> List<List<List<Size>>> {
+  var rounds: List<List<List<Size>>> = [List.filled(school.clubs.size, List<Size>())]
+  var tried = List.filled(school.applicants.size, 0)
+  loop {
+    before = rounds[rounds.size - 1]
+    var pools = copy before
+    for who, applicant in school.applicants {
+      if before.any(bench => bench.has(who)) { continue }
+      pools[applicant.choices.get(tried[who]) else continue].push(who)
+      tried[who] += 1
+    }
+
+    if pools == before { return rounds }
+    for at, club in school.clubs {
+      pools[at].sort_by(who => club.priorities.get(who) else (100 + who))
+      pools[at].truncate(club.capacity)
+    }
+
+    rounds.push(pools)
+  }
+}
+
+test "each club that was missed is explained, by naming someone who had the seat" (sketch: Sketch) {
+  school = sketch.school()
+  run = matching.run(school)
+  rounds = model_rounds(school)
+  for hero, applicant in school.applicants {
+    var missed = List<Size>()
+    for Chapter { event, text } in tell(school, run, hero).chapters {
+      before = rounds[event.round - 1][event.club]
+      after = rounds[event.round][event.club]
+      expect text.contains("C{event.club}")
+      if text.contains("and bumps A{hero}") {
+        expect before.has(hero) and not after.has(hero)
+        expect after.any(
+          taker => not before.has(taker) and text.contains("A{taker} takes the seat.")
+        )
+        missed.push(event.club)
+      } else if text.contains("is refused") {
+        expect not before.has(hero) and not after.has(hero)
+        expect text.contains(
+          if after.last() is some(last) { "since A{last} has" } else { "no seats" }
+        )
+        missed.push(event.club)
+      } else {
+        expect not before.has(hero) and after.has(hero)
+        expect text.contains("free seat")
+          or before.any(loser => not after.has(loser) and text.contains("seat from A{loser}."))
+      }
+    }
+
+    won = applicant.choices.find_where(club => rounds[rounds.size - 1][club].has(hero))
+    expect missed == applicant.choices[..won else applicant.choices.size]
+  }
+}
