@@ -1,0 +1,183 @@
+// Turns a run's events into movement: where each figure is at each moment, and how it looks. Times
+// are in milliseconds from the start of the film.
+import ./matching { Event, Run }
+import ./school { School }
+import ./yard { Needs, Plot, Point, Yard }
+
+const opening_time = 1500
+const walk_time = 2200
+const suspense_time = 400
+const swap_time = 700
+const closing_time = 9000
+
+// The sign has a club's real capacity, so there's no need to draw acres of empty bench.
+const most_empty_seats = 24
+
+// What a film shows. Residents start on the lawn, and anyone else comes in by the gate.
+pub data Scene { clubs: List<Size>, events: List<Event>, residents: List<Size> }
+
+pub type Pose = standing | walking | cheering | sitting | refused | bumped | left_out
+
+pub data Key<T> { time: Int, value: T }
+
+// A figure glides between the keys of its path. Its other keys each hold until the next.
+pub data Figure {
+  home: Point,
+  path: List<Key<Point>>,
+  poses: List<Key<Pose>>,
+  choices: List<Key<Size>> = [],
+}
+
+// One round. Newcomers walk from `start`, hear at `answer`, and everyone is at rest by `end`.
+pub data Beat { round: Int, events: List<Event>, start: Int, answer: Int, end: Int }
+
+pub data Choreography {
+  yard: Yard,
+  plots: Map<Size, Plot>,      // by club
+  figures: Map<Size, Figure>,  // by applicant
+  beats: List<Beat> = [],
+  finale: Int = opening_time,  // when the last round ends
+}
+
+pub fn Choreography.duration(self) -> Int { @finale + closing_time }
+
+pub fn whole_school(school: School, run: Run) -> Scene {
+  Scene {
+    clubs: List.filled_by(school.clubs.size, club => club),
+    events: run.events,
+    residents: List.filled_by(school.applicants.size, applicant => applicant),
+  }
+}
+
+// `reading_time` says how long to rest after a round with these events.
+pub fn arrange(
+  school: School,
+  run: Run,
+  scene: Scene,
+  reading_time: fn([Event]) -> Int,
+) -> Choreography {
+  var dance = set_stage(school, run, scene), released = List<Size>()
+  for events in scene.events.chunks_by(event => event.round) {
+    start = dance.finale
+    answer = start + walk_time + suspense_time
+    end = answer + swap_time + reading_time(events)
+    beat = Beat { round: events[0].round, events, start, answer, end }
+    trying = Set.of(events.map(event => event.applicant))
+    dance.send_home(released.filter(applicant => not trying.has(applicant)), start)
+    for arrivals in events.chunks_by(event => event.club) {
+      for index, event in arrivals { dance.act_out(event, index, arrivals.size, beat) }
+    }
+
+    released = events.filter_map(event => event.turned_away())
+    dance.beats.push(beat)
+    dance.finale = end
+  }
+
+  dance.send_home(released, dance.finale)
+  dance
+}
+
+fn set_stage(school: School, run: Run, scene: Scene) -> Choreography {
+  var crowds = List.filled(school.clubs.size, 0)
+  for arrivals in scene.events.chunks_by(event => (event.round, event.club)) {
+    crowds[arrivals[0].club] = max(crowds[arrivals[0].club], arrivals.size)
+  }
+
+  needs = scene.clubs.map(club => Needs {
+    seats: min(school.clubs[club].capacity, run.benches[club].size + most_empty_seats),
+    standing: crowds[club],
+  })
+
+  var dance = Choreography {
+    yard: yard.plan(needs, scene.residents.size),
+    plots: Map(),
+    figures: Map(),
+  }
+
+  for at, club in scene.clubs { dance.plots[club] = dance.yard.plots[at] }
+  for at, resident in scene.residents {
+    dance.figures[resident] = Figure.new(dance.yard.lawn_spot(at))
+  }
+
+  for event in scene.events {
+    if not dance.figures.has(event.applicant) {
+      dance.figures[event.applicant] = Figure.new(dance.yard.gate())
+    }
+  }
+
+  dance
+}
+
+// The event's applicant is one of `count` who come to the club in this round.
+fn Choreography.act_out(edit self, event: Event, index: Int, count: Int, beat: Beat) {
+  plot = @plots.get(event.club) else panic("a scene has the clubs of its events")
+  spot = @yard.standing_spot(plot, index, count)
+  edit newcomer = figure_of(edit @figures, event.applicant)
+  newcomer.choices.push(Key { time: beat.start, value: event.choice })
+  newcomer.walk(
+    @yard,
+    spot,
+    beat.start + head_start(event.applicant),
+    beat.start + walk_time,
+    :standing,
+  )
+  match event.answer {
+    :held(seat) | :held_instead_of(seat, _) => {
+      newcomer.step(@yard.seat(plot, seat), beat.answer, :cheering)
+      newcomer.poses.push(Key { time: beat.end, value: :sitting })
+    }
+    :full(_) | :no_seats => newcomer.poses.push(Key { time: beat.answer, value: :refused })
+  }
+
+  // The two change places, which shows who took whose seat.
+  if event.answer is :held_instead_of(_, bumped) {
+    figure_of(edit @figures, bumped).step(spot, beat.answer, :bumped)
+  }
+}
+
+fn Choreography.send_home(edit self, applicants: [Size], start: Int) {
+  for applicant in applicants {
+    edit figure = figure_of(edit @figures, applicant)
+    figure.walk(@yard, figure.home, start + head_start(applicant), start + walk_time, :left_out)
+  }
+}
+
+// Figures set off a little apart, so that they don't walk as one.
+fn head_start(applicant: Size) -> Int { 50 + applicant * 7 % 11 * 50 }
+
+fn figure_of(edit figures: Map<Size, Figure>, applicant: Size) -> edit Figure {
+  figures.get(applicant) else panic("everyone in a scene's events has a figure")
+}
+
+fn Figure.new(home: Point) -> Figure {
+  Figure { home, path: [Key { time: 0, value: home }], poses: [Key { time: 0, value: :standing }] }
+}
+
+pub fn Figure.last_spot(self) -> Point { @path[@path.size - 1].value }
+
+// Walks at a steady pace.
+fn Figure.walk(edit self, yard: Yard, to: Point, start: Int, end: Int, then: Pose) {
+  route = yard.route(@last_spot(), to)
+  legs = List.filled_by(route.size - 1, leg => {
+    (route[leg + 1].x - route[leg].x).abs() + (route[leg + 1].y - route[leg].y).abs()
+  })
+
+  length = legs.sum()
+  @path.push(Key { time: start, value: route[0] })
+  var walked = 0
+  for leg, distance in legs {
+    if distance == 0 { continue }
+    walked += distance
+    @path.push(Key { time: start + (end - start) * walked / length, value: route[leg + 1] })
+  }
+
+  @poses.push(Key { time: start, value: :walking })
+  @poses.push(Key { time: end, value: then })
+}
+
+// Steps straight onto a bench, or off one.
+fn Figure.step(edit self, to: Point, start: Int, pose: Pose) {
+  @path.push(Key { time: start, value: @last_spot() })
+  @path.push(Key { time: start + swap_time, value: to })
+  @poses.push(Key { time: start, value: pose })
+}
