@@ -5,8 +5,9 @@ import ./school { School }
 import ./yard { Needs, Plot, Point, Yard }
 
 const opening_time = 1500
-const walk_time = 2200
-const suspense_time = 400
+const stride_time = 1900  // for one figure's walk
+const walk_time = 3000    // for everyone's, since they set off at different times
+const suspense_time = 300
 const swap_time = 700
 const closing_time = 9000
 
@@ -114,13 +115,7 @@ fn Choreography.act_out(edit self, event: Event, index: Int, count: Int, beat: B
   spot = @yard.standing_spot(plot, index, count)
   edit newcomer = figure_of(edit @figures, event.applicant)
   newcomer.choices.push(Key { time: beat.start, value: event.choice })
-  newcomer.walk(
-    @yard,
-    spot,
-    beat.start + head_start(event.applicant),
-    beat.start + walk_time,
-    :standing,
-  )
+  newcomer.walk(@yard, spot, beat.start + delay(event.applicant), :standing)
   match event.answer {
     :held(seat) | :held_instead_of(seat, _) => {
       newcomer.step(@yard.seat(plot, seat), beat.answer, :cheering)
@@ -138,12 +133,16 @@ fn Choreography.act_out(edit self, event: Event, index: Int, count: Int, beat: B
 fn Choreography.send_home(edit self, applicants: [Size], start: Int) {
   for applicant in applicants {
     edit figure = figure_of(edit @figures, applicant)
-    figure.walk(@yard, figure.home, start + head_start(applicant), start + walk_time, :left_out)
+    figure.walk(@yard, figure.home, start + delay(applicant), :left_out)
   }
 }
 
 // Figures set off a little apart, so that they don't walk as one.
-fn head_start(applicant: Size) -> Int { 50 + applicant * 7 % 11 * 50 }
+fn delay(applicant: Size) -> Int {
+  claim 0 < result <= walk_time - stride_time
+
+  100 + applicant * 7 % 11 * 100
+}
 
 fn figure_of(edit figures: Map<Size, Figure>, applicant: Size) -> edit Figure {
   figures.get(applicant) else panic("everyone in a scene's events has a figure")
@@ -156,7 +155,7 @@ fn Figure.new(home: Point) -> Figure {
 pub fn Figure.last_spot(self) -> Point { @path[@path.size - 1].value }
 
 // Walks at a steady pace.
-fn Figure.walk(edit self, yard: Yard, to: Point, start: Int, end: Int, then: Pose) {
+fn Figure.walk(edit self, yard: Yard, to: Point, start: Int, then: Pose) {
   route = yard.route(@last_spot(), to)
   legs = List.filled_by(route.size - 1, leg => {
     (route[leg + 1].x - route[leg].x).abs() + (route[leg + 1].y - route[leg].y).abs()
@@ -168,11 +167,11 @@ fn Figure.walk(edit self, yard: Yard, to: Point, start: Int, end: Int, then: Pos
   for leg, distance in legs {
     if distance == 0 { continue }
     walked += distance
-    @path.push(Key { time: start + (end - start) * walked / length, value: route[leg + 1] })
+    @path.push(Key { time: start + stride_time * walked / length, value: route[leg + 1] })
   }
 
   @poses.push(Key { time: start, value: :walking })
-  @poses.push(Key { time: end, value: then })
+  @poses.push(Key { time: start + stride_time, value: then })
 }
 
 // Steps straight onto a bench, or off one.

@@ -3,6 +3,7 @@ import cli
 import io
 import system
 import unicode
+import ./film
 import ./matching
 import ./school { School }
 import ./school_file
@@ -13,6 +14,7 @@ import ./summary
 type Command =
   | result(file: cli.File)             // print who gets which spot
   | story(file: cli.File, name: Text)  // print one applicant's story
+  | animate(file: cli.File)            // print the whole matching as an animated SVG
 
 Command is cli.Cli
 
@@ -48,6 +50,10 @@ fn carry_out(command: Command) {
       school = load(file)
       hero = find_applicant(school, name)
       print(story.tell(school, matching.run(school), hero).text())
+    }
+    :animate(file) => {
+      school = load(file)
+      print(film.overview(school, matching.run(school)))
     }
   }
 }

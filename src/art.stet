@@ -1,0 +1,107 @@
+// What the yard and the figures look like. The shapes that repeat are in parts.html.
+import markup
+import ./choreography { Figure }
+import ./lettering { Style }
+import ./timeline { Timeline }
+import ./yard { Plot, Yard, aisle_width, cell_width }
+
+pub const parts: Html = embed "parts.html"
+pub const grass = "#bfe0a0"
+const sand = "#f6eed8"
+
+const club_colors: List<Literal> = [
+  "#2f6fb0", "#a8407f", "#1f7d73", "#b4541e", "#6550b0", "#4d7a22", "#b03a48",
+]
+
+const shirts: List<Literal> = [
+  "#d6453d", "#2b78c9", "#b86e00", "#8350c4", "#14857b", "#cc4389", "#4a5ab8", "#3d8636", "#56667a",
+]
+
+const skins: List<Literal> = ["#f0c29e", "#c68e5e", "#e3ac80", "#9c6a44", "#d39d6c"]
+
+const hair_colors: List<Literal> = [
+  "#2a1e17", "#6b3f1f", "#17171c", "#a5521f", "#3d2a1c", "#b58a30", "#2a1e17",
+]
+
+const hair_styles = 4
+
+// The words on a club's sign.
+pub data Sign { name: Text, note: Text, detail: Text }
+
+pub fn ground(yard: Yard, lawn_label: Str) -> Html {
+  var pieces = List<Html>()
+  for aisle in yard.aisles {
+    pieces.push(
+      "<rect x='{aisle - aisle_width / 2 + 6}' width='{aisle_width - 12}' height='{yard.lawn_top}' fill='{sand}'/>"
+    )
+  }
+
+  for row in yard.plots.chunks_by(plot => plot.top) {
+    pieces.push(
+      "<rect y='{row[0].path_top}' width='{yard.width}' height='{row[0].path_height}' fill='{sand}'/>"
+    )
+  }
+
+  for plot in yard.plots {
+    pieces.push("<use href='#flower' x='{plot.left + 10}' y='{plot.path_top - 16}'/>")
+    pieces.push(
+      "<use href='#flower' x='{plot.left + yard.plot_width() - 8}' y='{plot.path_top - 24}'/>"
+    )
+  }
+
+  style = Style { size: 13, color: "#3c5f2b", anchor: :middle }
+  pieces.push(style.line(lawn_label, yard.width / 2, yard.lawn_top + 21, yard.width - 40))
+  Html.join(pieces)
+}
+
+pub fn club(yard: Yard, plot: Plot, number: Size, sign: Sign) -> Html {
+  color = club_colors[number % club_colors.size]
+  width = min(yard.plot_width(), 6 * cell_width)
+  left = yard.middle(plot) - width / 2
+  note_style = Style { size: 12, color: "#fff", anchor: :end }
+  note_width = note_style.width_of(sign.note).ceil().to_int_clamped(0, width / 2)
+  name = Style { size: 17, color: "#fff", is_bold: true }.line(
+    sign.name,
+    left + 10,
+    plot.top + 31,
+    width - 28 - note_width,
+  )
+  note = note_style.line(sign.note, left + width - 10, plot.top + 30, note_width)
+  detail_style = Style { size: 11, color: "#fff" }
+  words = detail_style.wrap(sign.detail, width - 36)
+  brief = if words.size == 1 { words[0] } else { "{words[0]} …" }
+  detail = detail_style.line(brief, left + 10, plot.top + 48, width - 20)
+  seats: List<Html> = List.filled_by(plot.seats, seat => {
+    spot = yard.seat(plot, seat)
+    "<use href='#seat' x='{spot.x}' y='{spot.y}'/>"
+  })
+
+  "<g class='club' color='{color}'><rect x='{left}' y='{plot.top + 12}' width='{width}' height='44' rx='8' fill='{color}'/>{name}{note}{detail}{seats}</g>\n"
+}
+
+// A name takes one line or two below the feet.
+fn name_tag(name: Str) -> Html {
+  style = Style { size: 12, is_bold: true, anchor: :middle }
+  width = cell_width - 4
+  lines = style.wrap(name, width)
+  first = style.line(lines[0], 0, 14, width)
+  if lines.size == 1 { return first }
+  "{first}{style.line(lines[1..].join(" "), 0, 26, width)}"
+}
+
+// An applicant looks the same in every film of a run. The shirt shows which choice they're on.
+pub fn figure(timeline: Timeline, applicant: Size, name: Str, moves: Figure) -> Html {
+  skin = skins[applicant % skins.size]
+  number_style = Style { size: 13, color: "#fff", is_bold: true, anchor: :middle }
+  number = timeline.by_turns(moves.choices, choice => number_style.line("{choice + 1}", 0, -18, 17))
+  pose = timeline.by_turns(moves.poses, pose => "<use href='#{pose}'/>")
+  body: Html = """
+    <g class='figure' color='{skin}'><title>{name}</title>
+    <ellipse rx='14' ry='3' opacity='0.15'/>
+    <rect x='-10' y='-33' width='20' height='21' rx='6' fill='{shirts[applicant % shirts.size]}'/>
+    <circle cy='-44' r='11' fill='{skin}'/>
+    <use href='#hair-{applicant % hair_styles}' fill='{hair_colors[applicant % hair_colors.size]}'/>
+    <g fill='none' stroke-linecap='round'>{pose}</g>{number}{name_tag(name)}</g>
+    """
+  "{timeline.along(moves.path, body)}\n"
+}

@@ -1,0 +1,104 @@
+// Puts a whole animated picture together.
+import markup
+import ./art { Sign }
+import ./choreography { Choreography, Key }
+import ./lettering { Style }
+import ./matching { Run }
+import ./school { School }
+import ./summary
+import ./timeline { Timeline }
+import ./yard { Point }
+
+const header_height = 64
+const footer_height = 36
+
+// Everyone in the school, round by round.
+pub fn overview(school: School, run: Run) -> Text {
+  dance = choreography.arrange(school, run, choreography.whole_school(school, run), _ => 2000)
+  lawn_label = "Everyone starts on the lawn, and comes back if they run out of choices."
+  scenery = draw_yard(school, dance, lawn_label, club => overview_sign(school, club))
+  frame(school.title, run, dance, scenery)
+}
+
+fn overview_sign(school: School, club: Size) -> Sign {
+  listed = school.clubs[club].priorities.keys().map(applicant => school.applicants[applicant].name)
+  Sign {
+    name: school.clubs[club].name,
+    note: school.clubs[club].capacity.with_noun("seat", "seats"),
+    detail: "Priority: {if listed.is_empty() { "sign-up order" } else { listed.join(", ") }}",
+  }
+}
+
+fn timeline_of(dance: Choreography) -> Timeline { Timeline { duration: dance.duration() } }
+
+fn draw_yard(school: School, dance: Choreography, lawn_label: Str, sign: fn(Size) -> Sign) -> Html {
+  clubs = dance.plots.map((club, plot) => art.club(dance.yard, plot, club, sign(club)))
+  figures = dance.figures.map((applicant, moves) => {
+    art.figure(timeline_of(dance), applicant, school.applicants[applicant].name, moves)
+  })
+
+  "{art.ground(dance.yard, lawn_label)}\n{clubs}{figures}"
+}
+
+// The title, the number of the round, and a bar that fills as the film plays.
+fn header(title: Str, run: Run, dance: Choreography, width: Int) -> Html {
+  timeline = timeline_of(dance)
+  style = Style { size: 18, color: "#ffd977", is_bold: true, anchor: :end }
+  rounds = run.events.last()?.round else 0
+  var pieces: List<Html> = [
+    "<rect width='{width}' height='{header_height}' fill='#24384a'/>",
+    Style { size: 24, color: "#fff", is_bold: true }.line(title, 20, 39, width - 300),
+    timeline.between(
+      dance.finale,
+      timeline.duration,
+      style.line(summary.headline(run), width - 20, 38, 250),
+    ),
+  ]
+  for beat in dance.beats {
+    label = style.line("Round {beat.round} of {rounds}", width - 20, 38, 250)
+    pieces.push(timeline.between(beat.start, beat.end, label))
+  }
+
+  ends = [
+    Key { time: 0, value: Point { x: -width, y: 0 } },
+    Key { time: dance.finale, value: Point { x: 0, y: 0 } },
+  ]
+  pieces.push(
+    timeline.along(
+      ends,
+      "<rect y='{header_height - 4}' width='{width}' height='4' fill='#ffd977'/>",
+    )
+  )
+  Html.join(pieces)
+}
+
+fn legend(width: Int) -> Html {
+  style = Style { size: 13 }
+  """
+    <rect width='{width}' height='{footer_height}' fill='#eef1f4'/>
+    <use href='#held-badge' x='28' y='18'/>{style.line("held for now", 42, 23, 90)}
+    <use href='#refused-badge' x='140' y='18'/>{style.line("refused", 154, 23, 60)}
+    <use href='#bumped-badge' x='224' y='18'/>{style.line("bumped", 238, 23, 60)}
+    {style.line("The number on a shirt is which choice it is.", 310, 23, 280)}
+    """
+}
+
+fn frame(title: Str, run: Run, dance: Choreography, scenery: Html) -> Text {
+  width = dance.yard.width
+  middle_height = dance.yard.height
+  height = header_height + middle_height + footer_height
+  picture: Html = """
+    <svg xmlns='http://www.w3.org/2000/svg' width='{width}' height='{height}' viewBox='0 0 {width} {height}' font-family='Arial, Helvetica, sans-serif'>
+    <title>{title}</title>
+    {art.parts}
+    <g transform='translate(0,{header_height})'>
+    <rect width='{dance.yard.width}' height='{middle_height}' fill='{art.grass}'/>
+    {scenery}
+    </g>
+    {header(title, run, dance, width)}
+    <g transform='translate(0,{height - footer_height})'>{legend(width)}</g>
+    </svg>
+
+    """
+  picture.xml()
+}
