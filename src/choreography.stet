@@ -4,7 +4,7 @@ import ./matching { Event, Run }
 import ./school { School }
 import ./yard { Needs, Plot, Point, Yard }
 
-const opening_time = 1500
+const opening_time = 3500
 const stride_time = 1900  // for one figure's walk
 const walk_time = 3000    // for everyone's, since they set off at different times
 const suspense_time = 300

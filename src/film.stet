@@ -4,6 +4,7 @@ import ./art { Sign }
 import ./choreography { Choreography, Key }
 import ./lettering { Style }
 import ./matching { Run }
+import ./panel { Panel }
 import ./school { School }
 import ./summary
 import ./timeline { Timeline }
@@ -14,10 +15,11 @@ const footer_height = 36
 
 // Everyone in the school, round by round.
 pub fn overview(school: School, run: Run) -> Text {
-  dance = choreography.arrange(school, run, choreography.whole_school(school, run), _ => 2000)
+  scene = choreography.whole_school(school, run)
+  dance = choreography.arrange(school, run, scene, events => 1500 + 500 * min(events.size, 8))
   lawn_label = "Everyone starts on the lawn, and comes back if they run out of choices."
   scenery = draw_yard(school, dance, lawn_label, club => overview_sign(school, club))
-  frame(school.title, run, dance, scenery)
+  frame(school.title, run, dance, scenery, panel.commentary(school, run, dance, timeline_of(dance)))
 }
 
 fn overview_sign(school: School, club: Size) -> Sign {
@@ -83,9 +85,9 @@ fn legend(width: Int) -> Html {
     """
 }
 
-fn frame(title: Str, run: Run, dance: Choreography, scenery: Html) -> Text {
-  width = dance.yard.width
-  middle_height = dance.yard.height
+fn frame(title: Str, run: Run, dance: Choreography, scenery: Html, words: Panel) -> Text {
+  width = dance.yard.width + panel.width
+  middle_height = max(dance.yard.height, words.height)
   height = header_height + middle_height + footer_height
   picture: Html = """
     <svg xmlns='http://www.w3.org/2000/svg' width='{width}' height='{height}' viewBox='0 0 {width} {height}' font-family='Arial, Helvetica, sans-serif'>
@@ -94,6 +96,10 @@ fn frame(title: Str, run: Run, dance: Choreography, scenery: Html) -> Text {
     <g transform='translate(0,{header_height})'>
     <rect width='{dance.yard.width}' height='{middle_height}' fill='{art.grass}'/>
     {scenery}
+    <g transform='translate({dance.yard.width},0)'>
+    <rect width='{panel.width}' height='{middle_height}' fill='#fffdf8'/>
+    {words.content}
+    </g>
     </g>
     {header(title, run, dance, width)}
     <g transform='translate(0,{height - footer_height})'>{legend(width)}</g>

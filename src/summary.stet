@@ -14,13 +14,13 @@ pub fn club_line(school: School, run: Run, club: Size) -> Text {
   "{school.clubs[club].name} ({bench.size.with_commas()} of {seats}): {school.names_of(bench)}"
 }
 
-pub fn without_place(school: School, run: Run) -> List<Size> {
+pub fn unplaced_line(school: School, run: Run) -> Text {
   var unplaced = List<Size>()
   for applicant in 0..school.applicants.size {
     if run.choice_won(school, applicant) is none { unplaced.push(applicant) }
   }
 
-  unplaced
+  "Without a place: {school.names_of(unplaced)}"
 }
 
 pub fn place_of(school: School, run: Run, applicant: Size) -> Text {
@@ -32,7 +32,7 @@ pub fn place_of(school: School, run: Run, applicant: Size) -> Text {
 pub fn report(school: School, run: Run) -> Text {
   var text = "{school.title}\n{headline(run)}.\n\n"
   for club in 0..school.clubs.size { text += "{club_line(school, run, club)}\n" }
-  text += "Without a place: {school.names_of(without_place(school, run))}\n\n"
+  text += "{unplaced_line(school, run)}\n\n"
   for at, applicant in school.applicants {
     text += "{applicant.name}: {place_of(school, run, at)}\n"
   }
