@@ -90,13 +90,20 @@ fn name_tag(name: Str) -> Html {
 }
 
 // An applicant looks the same in every film of a run. The shirt shows which choice they're on.
-pub fn figure(timeline: Timeline, applicant: Size, name: Str, moves: Figure) -> Html {
+pub fn figure(
+  timeline: Timeline,
+  applicant: Size,
+  name: Str,
+  moves: Figure,
+  is_hero: Bool,
+) -> Html {
+  spotlight: Html = if is_hero { "<use href='#spotlight'/>" } else { "" }
   skin = skins[applicant % skins.size]
   number_style = Style { size: 13, color: "#fff", is_bold: true, anchor: :middle }
   number = timeline.by_turns(moves.choices, choice => number_style.line("{choice + 1}", 0, -18, 17))
   pose = timeline.by_turns(moves.poses, pose => "<use href='#{pose}'/>")
   body: Html = """
-    <g class='figure' color='{skin}'><title>{name}</title>
+    <g class='figure' color='{skin}'><title>{name}</title>{spotlight}
     <ellipse rx='14' ry='3' opacity='0.15'/>
     <rect x='-10' y='-33' width='20' height='21' rx='6' fill='{shirts[applicant % shirts.size]}'/>
     <circle cy='-44' r='11' fill='{skin}'/>

@@ -50,6 +50,17 @@ pub fn whole_school(school: School, run: Run) -> Scene {
   }
 }
 
+// The clubs that the hero tried, in that order, with everyone who ever sat there.
+pub fn around(run: Run, hero: Size) -> Scene {
+  clubs = run.events.filter(event => event.applicant == hero).map(event => event.club)
+  events = run.events.filter(event => {
+    takes_a_seat = event.answer is :held(_) | :held_instead_of(_, _)
+    clubs.has(event.club) and (takes_a_seat or event.applicant == hero)
+  })
+
+  Scene { clubs, events, residents: [hero] }
+}
+
 // `reading_time` says how long to rest after a round with these events.
 pub fn arrange(
   school: School,

@@ -64,4 +64,5 @@ test "after each round, everyone is where the run put them" (sketch: Sketch) {
   school = sketch.school()
   run = matching.run(school)
   check_against_run(school, run, whole_school(school, run))
+  for hero in 0..school.applicants.size { check_against_run(school, run, around(run, hero)) }
 }

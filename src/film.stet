@@ -6,8 +6,10 @@ import ./lettering { Style }
 import ./matching { Run }
 import ./panel { Panel }
 import ./school { School }
+import ./story
 import ./summary
 import ./timeline { Timeline }
+import ./words
 import ./yard { Point }
 
 const header_height = 64
@@ -18,7 +20,7 @@ pub fn overview(school: School, run: Run) -> Text {
   scene = choreography.whole_school(school, run)
   dance = choreography.arrange(school, run, scene, events => 1500 + 500 * min(events.size, 8))
   lawn_label = "Everyone starts on the lawn, and comes back if they run out of choices."
-  scenery = draw_yard(school, dance, lawn_label, club => overview_sign(school, club))
+  scenery = draw_yard(school, dance, none, lawn_label, club => overview_sign(school, club))
   frame(school.title, run, dance, scenery, panel.commentary(school, run, dance, timeline_of(dance)))
 }
 
@@ -31,12 +33,48 @@ fn overview_sign(school: School, club: Size) -> Sign {
   }
 }
 
+// One applicant's story, at the clubs that they tried.
+pub fn replay(school: School, run: Run, hero: Size) -> Text {
+  name = school.applicants[hero].name
+  dance = choreography.arrange(school, run, choreography.around(run, hero), events => {
+    if events.any(event => event.involves(hero)) { 5000 } else { 500 }
+  })
+
+  lawn_label = "This shows the clubs that {name} tried, and everyone who sat there."
+  scenery = draw_yard(school, dance, hero, lawn_label, club => replay_sign(school, club, hero))
+  side = panel.narration(story.tell(school, run, hero), hero, dance, timeline_of(dance))
+  frame("{name}'s story · {school.title}", run, dance, scenery, side)
+}
+
+fn replay_sign(school: School, club: Size, hero: Size) -> Sign {
+  applicant = school.applicants[hero]
+  choice = applicant.choices.find(club) else panic("an applicant only tries their own choices")
+  standing = match school.clubs[club].priorities.get(hero) {
+    some(position) => "{words.ordinal(position)} in its priorities"
+    none => "not in its priorities"
+  }
+
+  Sign { ..overview_sign(school, club), detail: "{words.ordinal(choice)} choice · {standing}" }
+}
+
 fn timeline_of(dance: Choreography) -> Timeline { Timeline { duration: dance.duration() } }
 
-fn draw_yard(school: School, dance: Choreography, lawn_label: Str, sign: fn(Size) -> Sign) -> Html {
+fn draw_yard(
+  school: School,
+  dance: Choreography,
+  hero: Size?,
+  lawn_label: Str,
+  sign: fn(Size) -> Sign,
+) -> Html {
   clubs = dance.plots.map((club, plot) => art.club(dance.yard, plot, club, sign(club)))
   figures = dance.figures.map((applicant, moves) => {
-    art.figure(timeline_of(dance), applicant, school.applicants[applicant].name, moves)
+    art.figure(
+      timeline_of(dance),
+      applicant,
+      school.applicants[applicant].name,
+      moves,
+      applicant == hero,
+    )
   })
 
   "{art.ground(dance.yard, lawn_label)}\n{clubs}{figures}"
@@ -85,9 +123,9 @@ fn legend(width: Int) -> Html {
     """
 }
 
-fn frame(title: Str, run: Run, dance: Choreography, scenery: Html, words: Panel) -> Text {
+fn frame(title: Str, run: Run, dance: Choreography, scenery: Html, side: Panel) -> Text {
   width = dance.yard.width + panel.width
-  middle_height = max(dance.yard.height, words.height)
+  middle_height = max(dance.yard.height, side.height)
   height = header_height + middle_height + footer_height
   picture: Html = """
     <svg xmlns='http://www.w3.org/2000/svg' width='{width}' height='{height}' viewBox='0 0 {width} {height}' font-family='Arial, Helvetica, sans-serif'>
@@ -98,7 +136,7 @@ fn frame(title: Str, run: Run, dance: Choreography, scenery: Html, words: Panel)
     {scenery}
     <g transform='translate({dance.yard.width},0)'>
     <rect width='{panel.width}' height='{middle_height}' fill='#fffdf8'/>
-    {words.content}
+    {side.content}
     </g>
     </g>
     {header(title, run, dance, width)}

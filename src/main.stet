@@ -12,9 +12,10 @@ import ./summary
 
 // Assigns clubs by ranked choices, and shows how everyone got their spot.
 type Command =
-  | result(file: cli.File)             // print who gets which spot
-  | story(file: cli.File, name: Text)  // print one applicant's story
-  | animate(file: cli.File)            // print the whole matching as an animated SVG
+  | result(file: cli.File)              // print who gets which spot
+  | story(file: cli.File, name: Text)   // print one applicant's story
+  | animate(file: cli.File)             // print the whole matching as an animated SVG
+  | replay(file: cli.File, name: Text)  // print one applicant's story as an animated SVG
 
 Command is cli.Cli
 
@@ -54,6 +55,11 @@ fn carry_out(command: Command) {
     :animate(file) => {
       school = load(file)
       print(film.overview(school, matching.run(school)))
+    }
+    :replay(file, name) => {
+      school = load(file)
+      hero = find_applicant(school, name)
+      print(film.replay(school, matching.run(school), hero))
     }
   }
 }

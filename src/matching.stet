@@ -34,6 +34,10 @@ pub fn Event.turned_away(self) -> Size? {
   }
 }
 
+pub fn Event.involves(self, applicant: Size) -> Bool {
+  @applicant == applicant or @turned_away() == applicant
+}
+
 // An applicant is at the first choice that hasn't turned them away, and may have a seat there.
 data Progress { choice: Size = 0, seat: Size? = none }
 

@@ -4,6 +4,7 @@ import ./choreography { Beat, Choreography }
 import ./lettering { Style }
 import ./matching { Answer, Event, Run }
 import ./school { School }
+import ./story { Chapter, Story }
 import ./summary
 import ./timeline { Timeline }
 
@@ -123,4 +124,54 @@ pub fn commentary(school: School, run: Run, dance: Choreography, timeline: Timel
     )
   )
   Panel { content: Html.join(pieces), height }
+}
+
+fn chapter_note(chapter: Chapter, hero: Size) -> Note {
+  badge: Badge = if chapter.event.applicant != hero {
+    :bumped
+  } else if chapter.event.turned_away() == hero {
+    :refused
+  } else {
+    :held
+  }
+
+  Note(badge, "Round {chapter.event.round}: {chapter.text}")
+}
+
+// The whole story. Each chapter appears as it happens, and is highlighted until the next one does.
+pub fn narration(story: Story, hero: Size, dance: Choreography, timeline: Timeline) -> Panel {
+  answer_times = Map.of(dance.beats, beat => (beat.round, beat.answer))
+  var times = story.chapters.map(chapter => {
+    answer_times.get(chapter.event.round) else panic("a replay has every round of its story")
+  })
+
+  times.push(dance.finale)
+  var pieces: List<Html> = [heading("What happens, and why")], top = notes_top
+  for at, chapter in story.chapters {
+    note = chapter_note(chapter, hero)
+    pieces.push(timeline.between(times[at], times[at + 1], highlight(top, note.height())))
+    pieces.push(timeline.between(times[at], timeline.duration, note.draw(top)))
+    top += note.height() + gap
+  }
+
+  ending_top = top
+  var ending = List<Html>()
+  for at, line in story.ending {
+    note = Note(none, line, is_bold: at == 0)
+    ending.push(note.draw(top))
+    top += note.height()
+  }
+
+  pieces.push(
+    timeline.between(
+      dance.finale,
+      timeline.duration,
+      "{highlight(ending_top, top - ending_top)}{ending}",
+    )
+  )
+  Panel { content: Html.join(pieces), height: top + margin }
+}
+
+fn highlight(top: Int, height: Int) -> Html {
+  "<rect x='{margin / 2}' y='{top - 7}' width='{width - margin}' height='{height + 6}' rx='8' fill='#fff1b8'/>"
 }

@@ -59,6 +59,7 @@
     <circle cx="-9" cy="-50" r="4.5"/><circle cx="-4" cy="-54" r="5"/>
     <circle cx="4" cy="-54" r="5"/><circle cx="9" cy="-50" r="4.5"/>
   </g>
+  <rect id="spotlight" x="-32" y="-63" width="64" height="92" rx="18" fill="#ffe66b" fill-opacity="0.7" stroke="#e0a800" stroke-width="2"/>
   <g id="seat">
     <path d="M-26-36V0M26-36V0" stroke="#6b4a2b" stroke-width="4"/>
     <path d="M-32-34H32M-32-25H32" stroke="#c08d55" stroke-width="6"/>

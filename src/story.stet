@@ -16,7 +16,7 @@ pub fn tell(school: School, run: Run, hero: Size) -> Story {
     == run.events.filter(event => event.applicant == hero or promises.turns_away(event, hero))
   claim every chapter in result.chapters { chapter.text == explain(school, chapter.event, hero) }
 
-  events = run.events.filter(event => event.applicant == hero or event.turned_away() == hero)
+  events = run.events.filter(event => event.involves(hero))
   Story {
     chapters: events.map(event => Chapter { event, text: explain(school, event, hero) }),
     ending: ending(school, run, hero),

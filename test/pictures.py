@@ -67,12 +67,16 @@ def benches_at(picture, time):
     return benches
 
 
+def header_labels(picture):
+    return picture.iterfind(f"{SVG}g/{SVG}animate/..")
+
+
 def check(picture, rounds):
     """Returns the rounds that the header announces."""
     for animation in picture.iterfind(".//*[@keyTimes]"):
         keys(animation)
     shown = []
-    for label in picture.iterfind(f"{SVG}g/{SVG}animate/.."):
+    for label in header_labels(picture):
         words = label.find(f"{SVG}text").text.split()
         if words[0] == "Round":
             shown.append(int(words[1]))
@@ -81,6 +85,18 @@ def check(picture, rounds):
     for club, holders in benches_at(picture, 1).items():
         assert holders == rounds[-1][club], club
     return shown
+
+
+def check_narration(replay, story):
+    """The replay has the printed story, and each part appears during the round that it tells of."""
+    notes = replay.findall(f".//{SVG}g[@class='note']")
+    assert [" ".join(note.itertext()) for note in notes] == story.splitlines()
+    labels = {label[1].text.split(" of ")[0]: keys(label[0]) for label in header_labels(replay)}
+    for shown in replay.iterfind(f".//{SVG}g[@class='note']/.."):
+        appears = keys(shown[0])[1][0]
+        part = "".join(shown.itertext()).split(":")[0]
+        if part.startswith("Round"):
+            assert labels[part][1][0] < appears < labels[part][2][0]
 
 
 def spots(*arguments):
@@ -93,6 +109,12 @@ def check_school(*shape):
     overview = xml.fromstring(spots("animate", "school"))
     assert check(overview, rounds) == list(range(1, len(rounds)))
     assert list(benches_at(overview, 1)) == list(clubs)
+    for name in list(rankings)[:10]:
+        replay = xml.fromstring(spots("replay", "school", name))
+        check(replay, rounds)
+        won = [at for at, club in enumerate(rankings[name]) if name in rounds[-1][club]]
+        assert list(benches_at(replay, 1)) == rankings[name][: won[0] + 1 if won else None]
+        check_narration(replay, spots("story", "school", name).decode())
 
 
 check_school(0, 0, 0, 0, 0)
