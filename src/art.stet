@@ -49,6 +49,15 @@ pub fn ground(yard: Yard, lawn_label: Str) -> Html {
     )
   }
 
+  // Trees fill the grid's last row.
+  if yard.plots.last() is some(last) {
+    for aisle in yard.aisles[..yard.aisles.size - 1] {
+      if aisle < last.left { continue }
+      middle = aisle + (aisle_width + yard.plot_width()) / 2
+      pieces.push("<use href='#trees' x='{middle}' y='{last.path_top - 20}'/>")
+    }
+  }
+
   style = Style { size: 13, color: "#3c5f2b", anchor: :middle }
   pieces.push(style.line(lawn_label, yard.width / 2, yard.lawn_top + 21, yard.width - 40))
   Html.join(pieces)

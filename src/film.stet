@@ -50,11 +50,11 @@ fn replay_sign(school: School, club: Size, hero: Size) -> Sign {
   applicant = school.applicants[hero]
   choice = applicant.choices.find(club) else panic("an applicant only tries their own choices")
   standing = match school.clubs[club].priorities.get(hero) {
-    some(position) => "{words.ordinal(position)} in its priorities"
-    none => "not in its priorities"
+    some(position) => "ranks {applicant.name} {words.ordinal(position)}"
+    none => "doesn't list {applicant.name}"
   }
 
-  Sign { ..overview_sign(school, club), detail: "{words.ordinal(choice)} choice · {standing}" }
+  Sign { ..overview_sign(school, club), detail: "{words.ordinal(choice)} choice, which {standing}" }
 }
 
 fn timeline_of(dance: Choreography) -> Timeline { Timeline { duration: dance.duration() } }

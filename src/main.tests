@@ -39,6 +39,7 @@ test "result prints the outcome by club and by applicant" with scenarios {
 
 test "story finds an applicant whatever the case" with scenarios {
   expected = """
+    Ben asks for Art.
     Round 1: Ben tries Art (1st choice). It has a free seat, and holds it for Ben.
     Ben gets Art (1st choice).
 

@@ -146,7 +146,9 @@ pub fn narration(story: Story, hero: Size, dance: Choreography, timeline: Timeli
   })
 
   times.push(dance.finale)
-  var pieces: List<Html> = [heading("What happens, and why")], top = notes_top
+  opening = Note(none, story.opening)
+  var pieces: List<Html> = [heading("What happens, and why"), opening.draw(notes_top)]
+  var top = notes_top + opening.height() + gap
   for at, chapter in story.chapters {
     note = chapter_note(chapter, hero)
     pieces.push(timeline.between(times[at], times[at + 1], highlight(top, note.height())))

@@ -66,6 +66,13 @@
     <rect x="-32" y="-16" width="64" height="8" fill="#a9743f"/>
     <rect x="-20" y="-19" width="40" height="7" rx="3.5" fill="currentColor"/>
   </g>
+  <g id="tree">
+    <ellipse rx="30" ry="6" opacity="0.12"/><path d="M0 0V-50" stroke="#7d5632" stroke-width="11"/>
+    <g fill="#5fa152"><circle cx="-24" cy="-60" r="25"/><circle cx="24" cy="-60" r="25"/></g>
+    <circle cy="-80" r="31" fill="#70b25f"/>
+    <g fill="#d6453d"><circle cx="-27" cy="-55" r="4"/><circle cx="8" cy="-88" r="4"/><circle cx="22" cy="-54" r="4"/></g>
+  </g>
+  <g id="trees"><use href="#tree" x="-40"/><use href="#tree" x="80" y="-8" transform="scale(0.7)"/></g>
   <g id="flower">
     <path d="M0 0V9M-5 9L-7 4M5 9L7 4" stroke="#6fa85a" stroke-width="1.5"/>
     <circle r="3.5" fill="#fff"/><circle r="1.5" fill="#f2b632"/>

@@ -8,7 +8,7 @@ import ./words
 const most_names = 6
 
 pub data Chapter { event: Event, text: Text }
-pub data Story { chapters: List<Chapter>, ending: List<Text> }
+pub data Story { opening: Text, chapters: List<Chapter>, ending: List<Text> }
 
 pub fn tell(school: School, run: Run, hero: Size) -> Story {
   // There's one chapter for each of the hero's tries and for each bump, in order, and no other.
@@ -18,16 +18,24 @@ pub fn tell(school: School, run: Run, hero: Size) -> Story {
 
   events = run.events.filter(event => event.involves(hero))
   Story {
+    opening: opening(school, hero),
     chapters: events.map(event => Chapter { event, text: explain(school, event, hero) }),
     ending: ending(school, run, hero),
   }
 }
 
 pub fn Story.text(self) -> Text {
-  var text = ""
+  var text = "{@opening}\n"
   for chapter in @chapters { text += "Round {chapter.event.round}: {chapter.text}\n" }
   for line in @ending { text += "{line}\n" }
   text
+}
+
+fn opening(school: School, hero: Size) -> Text {
+  applicant = school.applicants[hero]
+  if applicant.choices.is_empty() { return "{applicant.name} doesn't ask for any club." }
+  clubs = applicant.choices.map(club => school.clubs[club].name)
+  "{applicant.name} asks for {clubs.join(", then ")}."
 }
 
 // Says why the club put the winner first.
@@ -75,7 +83,7 @@ fn explain(school: School, event: Event, hero: Size) -> Text {
 fn ending(school: School, run: Run, hero: Size) -> List<Text> {
   name = school.applicants[hero].name
   choices = school.applicants[hero].choices
-  if choices.is_empty() { return ["{name} didn't ask for any club, and has no place."] }
+  if choices.is_empty() { return ["{name} gets no place."] }
   won = run.choice_won(school, hero)
   var lines: List<Text> = [
     match won {

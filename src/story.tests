@@ -21,6 +21,7 @@ const crowded_band = """
 
 test "a refusal, and then a seat that's taken from someone" {
   expect story_of(crowded_band, 0).lines() == [
+    "Ada asks for Art, then Band.",
     "Round 1: Ada tries Art (1st choice) and is refused, since Ben has its only seat. Art ranks Ben 1st and Ada 2nd.",
     "Round 2: Ada tries Band (2nd choice). It's full, but Ada takes the seat from Di. Band ranks Ada 1st, and doesn't list Di.",
     "Ada gets Band (2nd choice).",
@@ -30,6 +31,7 @@ test "a refusal, and then a seat that's taken from someone" {
 
 test "a bump, and then a club with no seats" {
   expect story_of(crowded_band, 3).lines() == [
+    "Di asks for Band, then Chess.",
     "Round 1: Di tries Band (1st choice). It has a free seat, and holds it for Di.",
     "Round 2: Band is full when Ada arrives, and bumps Di, the lowest of those it held. Ada takes the seat. Band ranks Ada 1st, and doesn't list Di.",
     "Round 3: Di tries Chess (2nd choice) and is refused, since it has no seats.",
@@ -39,11 +41,11 @@ test "a bump, and then a club with no seats" {
 }
 
 test "a refusal that sign-up order decides" {
-  expect story_of(crowded_band, 4).lines()[0]
+  expect story_of(crowded_band, 4).lines()[1]
     == "Round 1: Ed tries Band (1st choice) and is refused, since Di has the last of its 2 seats. Band lists neither of them, and Di signed up first."
 }
 
-expect story_of(crowded_band, 5) == "Flo didn't ask for any club, and has no place.\n"
+expect story_of(crowded_band, 5) == "Flo doesn't ask for any club.\nFlo gets no place.\n"
 
 test "a large club's members are counted" {
   var crowd = "club Art, 7 seats:\n"

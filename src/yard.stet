@@ -30,7 +30,7 @@ pub data Yard {
 pub fn plan(needs: [Needs], lawn_spots: Int) -> Yard {
   most = needs.map(need => max(need.seats, need.standing)).max() else 0
   per_row = most.clamp(4, max(6, (3 * most).isqrt()))
-  columns = if needs.size <= 3 { max(needs.size, 1) } else { (needs.size - 1).isqrt() + 1 }
+  columns = max(needs.size - 1, 0).isqrt() + 1
   pitch = per_row * cell_width + aisle_width
   grid_width = columns * pitch + aisle_width
   width = max(grid_width, max(min_width, lawn_spots.isqrt() * cell_width))
@@ -102,7 +102,12 @@ pub fn Yard.gate(self) -> Point {
 pub fn Yard.route(self, from: Point, to: Point) -> List<Point> {
   on_one_path = @plots.any(plot => plot.has_on_path(from) and plot.has_on_path(to))
   if on_one_path { return [from, to] }
-  x = @aisles.min_by(aisle => (2 * aisle - from.x - to.x).abs()) else panic("a yard has aisles")
+  x = if from == @gate() or to == @gate() {
+    @gate().x  // Visitors change paths out of sight, which keeps the aisles clear.
+  } else {
+    @aisles.min_by(aisle => (2 * aisle - from.x - to.x).abs()) else panic("a yard has aisles")
+  }
+
   [from, Point { x, y: from.y }, Point { x, y: to.y }, to]
 }
 

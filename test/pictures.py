@@ -92,7 +92,7 @@ def check_narration(replay, story):
     notes = replay.findall(f".//{SVG}g[@class='note']")
     assert [" ".join(note.itertext()) for note in notes] == story.splitlines()
     labels = {label[1].text.split(" of ")[0]: keys(label[0]) for label in header_labels(replay)}
-    for shown in replay.iterfind(f".//{SVG}g[@class='note']/.."):
+    for shown in replay.iterfind(f".//{SVG}g[@display]/{SVG}g[@class='note']/.."):
         appears = keys(shown[0])[1][0]
         part = "".join(shown.itertext()).split(":")[0]
         if part.startswith("Round"):
