@@ -7,15 +7,17 @@ import ./film
 import ./matching
 import ./school { School }
 import ./school_file
+import ./site
 import ./story
 import ./summary
 
 // Assigns clubs by ranked choices, and shows how everyone got their spot.
 type Command =
-  | result(file: cli.File)              // print who gets which spot
-  | story(file: cli.File, name: Text)   // print one applicant's story
-  | animate(file: cli.File)             // print the whole matching as an animated SVG
-  | replay(file: cli.File, name: Text)  // print one applicant's story as an animated SVG
+  | result(file: cli.File)                     // print who gets which spot
+  | story(file: cli.File, name: Text)          // print one applicant's story
+  | animate(file: cli.File)                    // print the whole matching as an animated SVG
+  | replay(file: cli.File, name: Text)         // print one applicant's story as an animated SVG
+  | publish(file: cli.File, folder: cli.File)  // save every picture, and a page, in a new folder
 
 Command is cli.Cli
 
@@ -41,6 +43,21 @@ fn print(text: Str) {
   }
 }
 
+// The folder has to be empty, or a replay from another run could pass for one of this run's.
+fn publish(school: School, folder: Path) {
+  run = matching.run(school)
+  io.make_folders(folder)
+  _lock = io.lock("{folder}/")
+  if not io.list_names(folder).is_empty() { fail io.error(folder, :not_empty) }
+  io.save("{folder}/{site.overview_name}", film.overview(school, run))
+  for applicant in 0..school.applicants.size {
+    io.save("{folder}/{site.replay_name(school, applicant)}", film.replay(school, run, applicant))
+  }
+
+  // This comes last, so a folder that has the page has everything that it links to.
+  io.save("{folder}/{site.index_name}", site.index(school, run))
+}
+
 fn carry_out(command: Command) {
   match command {
     :result(file) => {
@@ -60,6 +77,10 @@ fn carry_out(command: Command) {
       school = load(file)
       hero = find_applicant(school, name)
       print(film.replay(school, matching.run(school), hero))
+    }
+    :publish(file, folder) => {
+      school = load(file)
+      publish(school, folder.path()) catch e { fail Failure.write_failed("{e}") }
     }
   }
 }

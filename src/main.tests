@@ -1,5 +1,5 @@
 // These tests run the real main on a simulated machine.
-import server/scenarios { CommandResult, run_command, start_command }
+import server/scenarios { CommandResult, check_concurrent, read_file, run_command, start_command }
 
 const small = """
   title: Spring
@@ -48,6 +48,54 @@ test "story finds an applicant whatever the case" with scenarios {
     expect run_command("story small bEN") == CommandResult { stdout: expected }
     expect run_command("story small Zed")
       == CommandResult { exit_code: 1, stderr: "spots: there is no applicant named \"Zed\"\n" }
+  })
+}
+
+const pictures: List<(Text, Text)> = [
+  ("matching.svg", "animate small"),
+  ("replay-1-ada.svg", "replay small Ada"),
+  ("replay-2-ben.svg", "replay small Ben"),
+  ("replay-3-cy.svg", "replay small Cy"),
+]
+
+test "publish saves every picture, and a page that links to them" with scenarios {
+  with_tool(() => {
+    expect run_command("publish small site") == CommandResult {}
+    page = read_file("site/index.html") else ""
+    for (name, command) in pictures {
+      expect page.contains("href=\"./{name}\"")
+      expect read_file("site/{name}") == run_command(command).stdout
+    }
+
+    expect page.contains("<b>Ada</b>: Band, 2nd choice")
+    expect page.contains("is refused, since Ben has its only seat.")
+  })
+}
+
+test "publish leaves a folder that's in use as it was" with scenarios {
+  with_tool(() => {
+    expect run_command("publish small site").exit_code == 0
+    before = read_file("site/matching.svg")
+    expect run_command("publish empty site")
+      == CommandResult { exit_code: 3, stderr: "spots: \"site\": the folder isn't empty\n" }
+    expect read_file("site/matching.svg") == before
+  })
+}
+
+test "two runs into one folder don't mix their files" with scenarios {
+  with_tool(() => check_concurrent("publish small site", "publish empty site"))
+}
+
+test "whatever fails, a folder that has the page has every picture" with scenarios {
+  with_tool(() => {
+    exit_code = simulate(() => run_command("publish small site").exit_code)
+    has_page = read_file("site/index.html") is not none
+    expect has_page or exit_code != 0
+    for (name, _) in pictures {
+      if has_page {
+        expect (read_file("site/{name}") else "").ends_with("</svg>\n")
+      }
+    }
   })
 }
 

@@ -27,6 +27,11 @@ END
 expect_exit 0 "$PROGRAM" result school
 expect_text out 'Ben: Art, 1st choice'
 
+expect_exit 0 "$PROGRAM" publish school new/site
+expect_text new/site/index.html 'replay-1-ada.svg'
+expect_text new/site/replay-1-ada.svg 'gets no place'
+expect_exit 3 "$PROGRAM" publish school new/site
+
 expect_exit 2 "$PROGRAM" result missing
 expect_text err 'no such file or folder'
 
