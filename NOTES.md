@@ -17,3 +17,20 @@
 4. Every explanation matches an event that really happened, and no refusal goes unexplained.
 5. The pictures show the run as it was: after each round, everyone sits where the run put them.
 6. The matching always settles, and the same file always gives the same outcome.
+
+## Other rules
+- In a round, everyone without a seat tries at once, and each club answers its best newcomer first.
+  So nobody is held and bumped in the same round.
+- A newcomer who bumps someone takes that very seat. If several do, the best newcomer takes the seat
+  of the lowest holder, and so on. Names are listed in the order of the seats.
+- A club may have 0 seats, and then its refusals name nobody. A school may be empty.
+- A name that's unknown, defined twice or listed twice is a mistake, and so is a control character.
+  Only one mistake is reported, with its line.
+- A story closes with who has each missed club in the end, by name for up to six, and else by count.
+- A replay shows only the clubs that its applicant tried and the people who sat there. It skips the
+  rounds in which none of them gets an answer there.
+- A bench is drawn with at most 24 seats that stay empty. Its sign has the real capacity.
+- In a picture, a name that's too long is squeezed and then cut short. Captions that don't fit beside
+  the yard are counted, with bumps and refusals shown first. A replay always has every chapter.
+- A figure's looks come from its position in the file, and say nothing about the child.
+- If `publish` fails partway, it leaves what it saved. Empty the folder before trying again.
