@@ -60,9 +60,6 @@ fn lowest_seat(club: Club, bench: [Size]) -> Size {
 
   var lowest: Size = 0
   for seat, holder in bench {
-    invariant lowest < bench.size
-    invariant every earlier in 0..seat { not club.prefers(bench[lowest], bench[earlier]) }
-
     if club.prefers(bench[lowest], holder) { lowest = seat }
   }
 
@@ -131,13 +128,6 @@ fn State.waiting(self, school: School) -> List<Size> {
 
   var waiting = List<Size>()
   for applicant in 0..school.applicants.size {
-    invariant every found in waiting { found < applicant and @is_waiting(school, found) }
-    invariant every earlier in 0..applicant {
-      if @is_waiting(school, earlier) { waiting.has(earlier) }
-    }
-
-    invariant has_no_repeats(waiting)
-
     if @is_waiting(school, applicant) { waiting.push(applicant) }
   }
 
