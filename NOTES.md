@@ -28,7 +28,7 @@
   Only one mistake is reported, with its line.
 - A story closes with who has each missed club in the end, by name for up to six, and else by count.
 - A replay shows only the clubs that its applicant tried and the people who sat there. It skips the
-  rounds in which none of them gets an answer there.
+  rounds in which its applicant tries nothing and nobody takes a seat at those clubs.
 - A bench is drawn with at most 24 seats that stay empty. Its sign has the real capacity.
 - In a picture, a name that's too long is squeezed and then cut short. Captions that don't fit beside
   the yard are counted, with bumps and refusals shown first. A replay always has every chapter.
