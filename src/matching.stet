@@ -83,15 +83,24 @@ fn answer_for(club: Club, bench: [Size], applicant: Size) -> Answer {
 fn State.try_next_choice(edit self, school: School, applicant: Size, round: Int) {
   proved require @is_sound(school)
   proved require applicant < school.applicants.size and @is_waiting(school, applicant)
+  proved require @has_reached(round) and @due_round(applicant) == round
   claim @has_sizes_of(school)
   claim @holders_know_their_seats(school)
   claim @seats_are_real(school)
   claim @refusals_stand(school)
   claim @agrees_with_events(school)
   claim promises.is_true_history(school, @events)
+  claim @has_reached(round)
   claim @tries_left(school) < (old self).tries_left(school)
   claim every other in 0..school.applicants.size {
     if other != applicant and (old self).is_waiting(school, other) { @is_waiting(school, other) }
+  }
+
+  claim every other in 0..school.applicants.size {
+    still_waits = other != applicant and (old self).is_waiting(school, other)
+    if @is_waiting(school, other) {
+      @due_round(other) == if still_waits { (old self).due_round(other) } else { round + 1 }
+    }
   }
 
   choice = @progress[applicant].choice
@@ -141,6 +150,7 @@ fn State.in_answering_order(self, school: School, waiting: [Size]) -> List<Size>
   claim has_no_repeats(result)
   claim result.size == waiting.size
   claim every applicant in result { waiting.has(applicant) }
+  claim every applicant in waiting { result.has(applicant) }
 
   waiting.sorted_by(applicant => {
     club = @next_club(school, applicant)
@@ -155,6 +165,7 @@ pub fn run(school: School) -> Run {
   claim promises.is_stable(school, result.benches)
   claim promises.is_true_history(school, result.events)
   claim promises.history_explains(school, result.events, result.benches)
+  claim promises.has_true_rounds(result.events)
   claim terminates
 
   var state = State {
@@ -166,6 +177,7 @@ pub fn run(school: School) -> Run {
   var round = 0
   loop {
     invariant state.is_sound(school)
+    invariant state.has_reached(round) and state.is_left_to_try(school, round, [], 0)
     decreases state.tries_left(school)
 
     spec tries_at_start = state.tries_left(school)
@@ -177,6 +189,7 @@ pub fn run(school: School) -> Run {
       invariant state.is_sound(school)
       invariant state.tries_left(school) <= tries_at_start - at
       invariant every later in at..order.size { state.is_waiting(school, order[later]) }
+      invariant state.has_reached(round) and state.is_left_to_try(school, round, order, at)
 
       state.try_next_choice(school, applicant, round)
     }

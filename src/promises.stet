@@ -118,3 +118,20 @@ pub spec fn history_explains(school: School, events: [Event], benches: [List<Siz
         and (refusals == choices.size or benches[choices[refusals]].has(applicant))
     }
 }
+
+// The round in which the applicant was last turned away, or 0 if they never were.
+pub spec fn last_refusal_round(events: [Event], applicant: Int) -> Int {
+  event = events.last() else return 0
+  if turns_away(event, applicant) { return event.round }
+  last_refusal_round(events[..events.size - 1], applicant)
+}
+
+// A first try is in round 1, and any other is in the round after the applicant was turned away. So
+// nobody sits a round out, or tries twice in one.
+pub spec fn has_true_rounds(events: [Event]) -> Bool {
+  event = events.last() else return true
+  earlier = events[..events.size - 1]
+  has_true_rounds(earlier)
+    and event.round == last_refusal_round(earlier, event.applicant) + 1
+    and every other in earlier { other.round <= event.round }
+}

@@ -60,6 +60,29 @@ spec fn State.agrees_with_events(self, school: School) -> Bool {
     }
 }
 
+spec fn State.has_reached(self, round: Int) -> Bool {
+  promises.has_true_rounds(@events) and every event in @events { event.round <= round }
+}
+
+// The round of a waiting applicant's next try.
+spec fn State.due_round(self, applicant: Int) -> Int {
+  promises.last_refusal_round(@events, applicant) + 1
+}
+
+// Those from `at` on have yet to try in this round, and anyone else who's waiting tries in the
+// next.
+spec fn State.is_left_to_try(self, school: School, round: Int, order: [Size], at: Int) -> Bool {
+  @has_sizes_of(school)
+    and at >= 0
+    and (every later in at..order.size { @due_round(order[later]) == round })
+    and every applicant in 0..school.applicants.size {
+      if @is_waiting(school, applicant) {
+        @due_round(applicant) == round + 1
+          or any later in at..order.size { order[later] == applicant }
+      }
+    }
+}
+
 // Each try uses up one choice of one applicant.
 spec fn State.tries_left(self, school: School) -> Int {
   range_list(0, @progress.size).sum(applicant => tries_left_for(school, @progress, applicant))
