@@ -84,6 +84,8 @@ fn State.try_next_choice(edit self, school: School, applicant: Size, round: Int)
   proved require @is_sound(school)
   proved require applicant < school.applicants.size and @is_waiting(school, applicant)
   proved require @has_reached(round) and @due_round(applicant) == round
+  proved require promises.is_in_answering_order(school, @events)
+    and @may_answer(school, round, applicant)
   claim @has_sizes_of(school)
   claim @holders_know_their_seats(school)
   claim @seats_are_real(school)
@@ -91,9 +93,16 @@ fn State.try_next_choice(edit self, school: School, applicant: Size, round: Int)
   claim @agrees_with_events(school)
   claim promises.is_true_history(school, @events)
   claim @has_reached(round)
+  claim promises.is_in_answering_order(school, @events)
+  claim @events.size == (old @events).size + 1 and @events[..@events.size - 1] == old @events
+  claim @events.last() is some(event)
+    and event.applicant == applicant
+    and event.club == (old self).next_club(school, applicant)
   claim @tries_left(school) < (old self).tries_left(school)
   claim every other in 0..school.applicants.size {
-    if other != applicant and (old self).is_waiting(school, other) { @is_waiting(school, other) }
+    if other != applicant and (old self).is_waiting(school, other) {
+      @progress[other] == (old @progress)[other]
+    }
   }
 
   claim every other in 0..school.applicants.size {
@@ -146,11 +155,18 @@ fn State.waiting(self, school: School) -> List<Size> {
 // Each club answers its best newcomer first. So nobody is held and bumped in one round, and whoever
 // an explanation names is still on the bench when the round ends.
 fn State.in_answering_order(self, school: School, waiting: [Size]) -> List<Size> {
-  proved require has_no_repeats(waiting)
+  proved require @has_sizes_of(school) and has_no_repeats(waiting)
+  proved require every applicant in waiting {
+    applicant < school.applicants.size and @is_waiting(school, applicant)
+  }
+
   claim has_no_repeats(result)
   claim result.size == waiting.size
   claim every applicant in result { waiting.has(applicant) }
   claim every applicant in waiting { result.has(applicant) }
+  claim every later in 0..result.size {
+    every earlier in 0..later { @comes_before(school, result[earlier], result[later]) }
+  }
 
   waiting.sorted_by(applicant => {
     club = @next_club(school, applicant)
@@ -166,6 +182,8 @@ pub fn run(school: School) -> Run {
   claim promises.is_true_history(school, result.events)
   claim promises.history_explains(school, result.events, result.benches)
   claim promises.has_true_rounds(result.events)
+  claim promises.is_in_answering_order(school, result.events)
+  claim promises.seats_last_the_round(result.events)
   claim terminates
 
   var state = State {
@@ -178,6 +196,7 @@ pub fn run(school: School) -> Run {
   loop {
     invariant state.is_sound(school)
     invariant state.has_reached(round) and state.is_left_to_try(school, round, [], 0)
+    invariant promises.is_in_answering_order(school, state.events)
     decreases state.tries_left(school)
 
     spec tries_at_start = state.tries_left(school)
@@ -190,10 +209,16 @@ pub fn run(school: School) -> Run {
       invariant state.tries_left(school) <= tries_at_start - at
       invariant every later in at..order.size { state.is_waiting(school, order[later]) }
       invariant state.has_reached(round) and state.is_left_to_try(school, round, order, at)
+      invariant promises.is_in_answering_order(school, state.events)
+      invariant every later in at..order.size { state.may_answer(school, round, order[later]) }
+      invariant every later in at..order.size {
+        every earlier in at..later { state.comes_before(school, order[earlier], order[later]) }
+      }
 
       state.try_next_choice(school, applicant, round)
     }
   }
 
+  proof order_keeps_seats(school, state.events)
   Run { benches: state.benches, events: state.events }
 }

@@ -87,7 +87,7 @@ pub spec fn refusal_count(events: [Event], applicant: Int) -> Int {
 }
 
 // The applicant tried the best club that hadn't turned them away, and got a true answer.
-spec fn is_true_event(school: School, earlier: [Event], event: Event) -> Bool {
+pub spec fn is_true_event(school: School, earlier: [Event], event: Event) -> Bool {
   event.applicant < school.applicants.size
     and event.choice == refusal_count(earlier, event.applicant)
     and school.applicants[event.applicant].choices.get(event.choice) == event.club
@@ -134,4 +134,49 @@ pub spec fn has_true_rounds(events: [Event]) -> Bool {
   has_true_rounds(earlier)
     and event.round == last_refusal_round(earlier, event.applicant) + 1
     and every other in earlier { other.round <= event.round }
+}
+
+// In a round, the clubs answer one after another, and each answers its best newcomer first.
+pub spec fn is_in_answering_order(school: School, events: [Event]) -> Bool {
+  every at, event in events {
+    every earlier in events[..at] {
+      if earlier.round == event.round {
+        is_answered_before(school, earlier.club, earlier.applicant, event.club, event.applicant)
+      }
+    }
+  }
+}
+
+pub spec fn is_answered_before(
+  school: School,
+  club: Size,
+  one: Size,
+  other_club: Size,
+  other: Size,
+) -> Bool {
+  club < other_club
+    or (club == other_club and club < school.clubs.size and school.clubs[club].prefers(one, other))
+}
+
+// Whom the event's explanation says has a seat, if anyone.
+spec fn names_as_holder(event: Event, applicant: Size) -> Bool {
+  match event.answer {
+    :held(_) | :held_instead_of(_, _) => applicant == event.applicant
+    :full(last_holder) => applicant == last_holder
+    :no_seats => false
+  }
+}
+
+// A film shows a round all at once, so it would contradict a club that gave someone a seat, or
+// named them in a refusal, and then bumped them in the same round.
+pub spec fn seats_last_the_round(events: [Event]) -> Bool {
+  every at, event in events {
+    every earlier in events[..at] {
+      if earlier.round == event.round
+          and earlier.club == event.club
+          and event.answer is :held_instead_of(_, bumped) {
+        not names_as_holder(earlier, bumped)
+      }
+    }
+  }
 }

@@ -83,6 +83,33 @@ spec fn State.is_left_to_try(self, school: School, round: Int, order: [Size], at
     }
 }
 
+spec fn State.comes_before(self, school: School, one: Size, other: Size) -> Bool {
+  promises.is_answered_before(
+    school,
+    @next_club(school, one),
+    one,
+    @next_club(school, other),
+    other,
+  )
+}
+
+// The applicant comes after everyone who has been answered in this round.
+spec fn State.may_answer(self, school: School, round: Int, applicant: Size) -> Bool {
+  club = @next_club(school, applicant)
+  every event in @events {
+    if event.round == round {
+      promises.is_answered_before(school, event.club, event.applicant, club, applicant)
+    }
+  }
+}
+
+proof fn order_keeps_seats(school: School, events: [Event]) {
+  require promises.is_true_history(school, events), promises.is_in_answering_order(school, events)
+  claim promises.seats_last_the_round(events)
+
+  prove every at, event in events { promises.is_true_event(school, events[..at], event) }
+}
+
 // Each try uses up one choice of one applicant.
 spec fn State.tries_left(self, school: School) -> Int {
   range_list(0, @progress.size).sum(applicant => tries_left_for(school, @progress, applicant))
