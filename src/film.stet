@@ -5,6 +5,7 @@ import ./choreography { Choreography, Key }
 import ./lettering { Style }
 import ./matching { Run }
 import ./panel { Panel }
+import ./promises
 import ./school { School }
 import ./story
 import ./summary
@@ -35,6 +36,8 @@ fn overview_sign(school: School, club: Size) -> Sign {
 
 // One applicant's story, at the clubs that they tried.
 pub fn replay(school: School, run: Run, hero: Size) -> Text {
+  proved require promises.is_true_run(school, run)
+
   name = school.applicants[hero].name
   dance = choreography.arrange(school, run, choreography.around(run, hero), events => {
     if events.any(event => event.involves(hero)) { 5000 } else { 500 }

@@ -1,5 +1,5 @@
 // What a run promises, in the words of the spec. These are only for claims, and are never built.
-import ./matching { Answer, Event }
+import ./matching { Answer, Event, Run }
 import ./school { Club, School }
 
 pub spec fn is_within_capacity(school: School, benches: [List<Size>]) -> Bool {
@@ -179,4 +179,23 @@ pub spec fn seats_last_the_round(events: [Event]) -> Bool {
       }
     }
   }
+}
+
+// What's needed of a run in order to tell of it.
+pub spec fn is_true_run(school: School, run: Run) -> Bool { is_true_history(school, run.events) }
+
+// The part of an event's truth that can be seen without the bench.
+pub spec fn follows_priorities(school: School, event: Event) -> Bool {
+  club = school.clubs.get(event.club) else return false
+  match event.answer {
+    :held(_) => true
+    :held_instead_of(_, bumped) => club.prefers(event.applicant, bumped)
+    :full(last_holder) => club.prefers(last_holder, event.applicant)
+    :no_seats => club.capacity == 0
+  }
+}
+
+pub proof fn history_follows_priorities(school: School, events: [Event]) {
+  require is_true_history(school, events)
+  claim every event in events { follows_priorities(school, event) }
 }

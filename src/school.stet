@@ -7,11 +7,15 @@ pub data Applicant {
   choices: List<Size>,  // clubs, with the favorite first
 }
 
-pub data Club {
-  name: Text,
-  capacity: Size,
-  priorities: Map<Size, Size>,  // each listed applicant's position, where 0 is the top
+pub type Club {
+  pub readonly name: Text,
+  pub readonly capacity: Size,
+  pub readonly priorities: Map<Size, Size>,  // each listed applicant's position, where 0 is the top
 }
+  // There are no ties, so two ranks always explain a decision.
+  claim every one, first in @priorities {
+    every other, second in @priorities { one == other or first != second }
+  }
 
 pub data School { title: Text, applicants: List<Applicant>, clubs: List<Club> }
   where every applicant in applicants {
@@ -24,6 +28,10 @@ pub fn School.names_of(self, applicants: [Size]) -> Text {
 
 // `listed` has applicants in order of priority, with the highest first.
 pub fn Club.listing(name: Str, capacity: Size, listed: [Size]) -> Club {
+  claim result.name == name and result.capacity == capacity
+  claim every applicant in listed { result.priorities.has(applicant) }
+  claim every applicant, position in result.priorities { listed.get(position) == applicant }
+
   var priorities = Map<Size, Size>()
   for position, applicant in listed { priorities[applicant] = position }
   Club { name, capacity, priorities }
@@ -37,7 +45,7 @@ pub fn Club.priority_key(self, applicant: Size) -> (Int, Int) {
 
 pub fn Club.prefers(self, one: Size, other: Size) -> Bool {
   claim result == match (@priorities.get(one), @priorities.get(other)) {
-    (some(first), some(second)) => first < second or (first == second and one < other)
+    (some(first), some(second)) => first < second
     (some(_), none) => true
     (none, some(_)) => false
     (none, none) => one < other

@@ -2,6 +2,7 @@
 import markup
 import unicode
 import ./matching { Run }
+import ./promises
 import ./school { Applicant, School }
 import ./story
 import ./summary
@@ -24,6 +25,8 @@ pub fn replay_name(school: School, applicant: Size) -> Text {
 }
 
 fn story_section(school: School, run: Run, applicant: Size) -> Html {
+  proved require promises.is_true_run(school, run)
+
   name = school.applicants[applicant].name
   lines: List<Html> = story.tell(school, run, applicant).text().lines().map(line => "<p>{line}</p>")
   """
@@ -34,6 +37,8 @@ fn story_section(school: School, run: Run, applicant: Size) -> Html {
 }
 
 pub fn index(school: School, run: Run) -> Text {
+  proved require promises.is_true_run(school, run)
+
   clubs: List<Html> =
     List.filled_by(school.clubs.size, club => "<li>{summary.club_line(school, run, club)}</li>\n")
   stories =

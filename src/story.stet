@@ -2,6 +2,7 @@
 import ./matching { Event, Run }
 import ./promises
 import ./school { Club, School }
+import ./wording
 import ./words
 
 // A closing line names a club's members if it has no more than this many, and else counts them.
@@ -11,11 +12,16 @@ pub data Chapter { event: Event, text: Text }
 pub data Story { opening: Text, chapters: List<Chapter>, ending: List<Text> }
 
 pub fn tell(school: School, run: Run, hero: Size) -> Story {
+  proved require promises.is_true_run(school, run)
+
   // There's one chapter for each of the hero's tries and for each bump, in order, and no other.
   claim result.chapters.map(chapter => chapter.event)
     == run.events.filter(event => event.applicant == hero or promises.turns_away(event, hero))
-  claim every chapter in result.chapters { chapter.text == explain(school, chapter.event, hero) }
+  claim every chapter in result.chapters {
+    wording.true_chapter(school, chapter.event, hero) is some(text) and chapter.text == text
+  }
 
+  proof promises.history_follows_priorities(school, run.events)
   events = run.events.filter(event => event.involves(hero))
   Story {
     opening: opening(school, hero),
@@ -40,6 +46,9 @@ fn opening(school: School, hero: Size) -> Text {
 
 // Says why the club put the winner first.
 fn reason(school: School, club: Club, winner: Size, loser: Size) -> Text {
+  proved require club.prefers(winner, loser)
+  claim wording.true_reason(school, club, winner, loser) is some(text) and result == text
+
   winner_name = school.applicants[winner].name
   loser_name = school.applicants[loser].name
   high = club.priorities.get(winner)
@@ -50,6 +59,9 @@ fn reason(school: School, club: Club, winner: Size, loser: Size) -> Text {
 }
 
 fn explain(school: School, event: Event, hero: Size) -> Text {
+  proved require promises.follows_priorities(school, event)
+  claim wording.true_chapter(school, event, hero) is some(text) and result == text
+
   club = school.clubs[event.club]
   name = school.applicants[event.applicant].name
   tries = "{name} tries {club.name} ({words.ordinal(event.choice)} choice)"

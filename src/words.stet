@@ -1,7 +1,10 @@
 // Small pieces of English.
+import ./wording
 
 // Names a position that's counted from 0, so 0 is "1st".
 pub fn ordinal(position: Int) -> Text {
+  claim if position >= 0 { result == wording.nth(position) }
+
   number = position + 1
   suffix = match number % 10 {
     _ if 11 <= number % 100 <= 13 => "th"
