@@ -182,7 +182,13 @@ pub spec fn seats_last_the_round(events: [Event]) -> Bool {
 }
 
 // What's needed of a run in order to tell of it.
-pub spec fn is_true_run(school: School, run: Run) -> Bool { is_true_history(school, run.events) }
+pub spec fn is_true_run(school: School, run: Run) -> Bool {
+  is_true_history(school, run.events)
+    and history_explains(school, run.events, run.benches)
+    and places_were_asked_for(school, run.benches)
+    and nobody_sits_twice(run.benches)
+    and is_stable(school, run.benches)
+}
 
 // The part of an event's truth that can be seen without the bench.
 pub spec fn follows_priorities(school: School, event: Event) -> Bool {

@@ -1,5 +1,6 @@
 // What the organizer supplies: the applicants with their rankings, and the clubs with their
 // capacities and priorities. Applicants and clubs are known by their positions in the two lists.
+import ./wording
 import ./words
 
 pub data Applicant {
@@ -23,6 +24,8 @@ pub data School { title: Text, applicants: List<Applicant>, clubs: List<Club> }
   }
 
 pub fn School.names_of(self, applicants: [Size]) -> Text {
+  claim result == wording.names_of(self, applicants)
+
   words.series(applicants.map(applicant => @applicants[applicant].name))
 }
 

@@ -1,7 +1,7 @@
 // One applicant's story, told from the events of the run.
 import ./matching { Event, Run }
 import ./promises
-import ./school { Club, School }
+import ./school { Applicant, Club, School }
 import ./wording
 import ./words
 
@@ -20,6 +20,8 @@ pub fn tell(school: School, run: Run, hero: Size) -> Story {
   claim every chapter in result.chapters {
     wording.true_chapter(school, chapter.event, hero) is some(text) and chapter.text == text
   }
+
+  claim wording.is_true_ending(school, run, hero, result.ending)
 
   proof promises.history_follows_priorities(school, run.events)
   events = run.events.filter(event => event.involves(hero))
@@ -91,38 +93,45 @@ fn explain(school: School, event: Event, hero: Size) -> Text {
   }
 }
 
-// Whoever took a seat may have lost it later, so this says who has each missed club in the end.
-fn ending(school: School, run: Run, hero: Size) -> List<Text> {
-  name = school.applicants[hero].name
-  choices = school.applicants[hero].choices
-  if choices.is_empty() { return ["{name} gets no place."] }
-  won = run.choice_won(school, hero)
-  var lines: List<Text> = [
-    match won {
-      some(choice) =>
-        "{name} gets {school.clubs[choices[choice]].name} ({words.ordinal(choice)} choice)."
-      none => "{name} has no choices left, and gets no place."
-    },
-  ]
-  for club in choices[..won else choices.size] {
-    bench = run.benches[club]
-    if bench.is_empty() { continue }
-    members = if bench.size <= most_names {
-      school.names_of(bench)
-    } else {
-      "{bench.size.with_commas()} others"
-    }
+fn verdict(school: School, run: Run, hero: Size) -> Text {
+  proved require promises.is_true_run(school, run)
+  claim wording.is_true_verdict(school, run, hero, result)
 
-    ahead = if bench.size == 1 {
-      "who is ahead"
-    } else if bench.size == 2 {
-      "both ahead"
-    } else {
-      "all ahead"
-    }
+  Applicant { name, choices } = school.applicants[hero]
+  if choices.is_empty() { return "{name} gets no place." }
+  choice = run.choice_won(school, hero) else return "{name} has no choices left, and gets no place."
+  "{name} gets {school.clubs[choices[choice]].name} ({words.ordinal(choice)} choice)."
+}
 
-    lines.push("{school.clubs[club].name} ends with {members}, {ahead} of {name} there.")
+fn members_line(school: School, club: Club, bench: [Size], hero: Size) -> Text {
+  proved require not bench.is_empty() and promises.is_out_of_reach(club, bench, hero)
+  claim wording.true_members_line(school, club, bench, hero) is some(line) and result == line
+
+  members = if bench.size <= most_names {
+    school.names_of(bench)
+  } else {
+    "{bench.size.with_commas()} others"
   }
 
-  lines
+  ahead = if bench.size == 1 {
+    "who is ahead"
+  } else if bench.size == 2 {
+    "both ahead"
+  } else {
+    "all ahead"
+  }
+
+  "{club.name} ends with {members}, {ahead} of {school.applicants[hero].name} there."
+}
+
+// Whoever took a seat may have lost it later, so this says who has each missed club in the end.
+fn ending(school: School, run: Run, hero: Size) -> List<Text> {
+  proved require promises.is_true_run(school, run)
+  claim wording.is_true_ending(school, run, hero, result)
+
+  choices = school.applicants[hero].choices
+  missed = choices[..run.choice_won(school, hero) else choices.size]
+  with_members = missed.filter(club => not run.benches[club].is_empty())
+  [verdict(school, run, hero)]
+    + with_members.map(club => members_line(school, school.clubs[club], run.benches[club], hero))
 }

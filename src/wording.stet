@@ -1,7 +1,8 @@
-// Each sentence that can explain an event, beside what has to be so for it to be true. These are
-// only for claims. They share no code with the story, so that one slip can't change both.
-import ./matching { Event }
-import ./school { Club, School }
+// Each sentence that a story can have, beside what has to be so for it to be true. These are only
+// for claims. They share no code with the story, so that one slip can't change both.
+import ./matching { Event, Run }
+import ./promises
+import ./school { Applicant, Club, School }
 
 // A position is counted from 0.
 pub spec fn nth(position: Int) -> Text {
@@ -10,6 +11,18 @@ pub spec fn nth(position: Int) -> Text {
   if number % 10 == 2 and number % 100 != 12 { return "{number}nd" }
   if number % 10 == 3 and number % 100 != 13 { return "{number}rd" }
   "{number}th"
+}
+
+pub spec fn in_series(names: [Text]) -> [u8] {
+  match names {
+    [] => "nobody"
+    [only] => only
+    [.., last] => names[..names.size - 1].join(", ") + " and " + last
+  }
+}
+
+pub spec fn names_of(school: School, applicants: [Size]) -> [u8] {
+  in_series(applicants.map(applicant => name_of(school, applicant)))
 }
 
 spec fn name_of(school: School, applicant: Int) -> Text {
@@ -55,4 +68,46 @@ pub spec fn true_chapter(school: School, event: Event, hero: Size) -> Text? {
     :no_seats if club.capacity == 0 => "{tries} and is refused, since it has no seats."
     :no_seats => none
   }
+}
+
+// The first closing line, which gives the hero's place.
+pub spec fn is_true_verdict(school: School, run: Run, hero: Size, line: Str) -> Bool {
+  Applicant { name, choices } = school.applicants.get(hero) else return false
+  if run.benches.any(bench => bench.has(hero)) {
+    any choice, club in choices {
+      run.benches[club].has(hero)
+        and line == "{name} gets {school.clubs[club].name} ({nth(choice)} choice)."
+    }
+  } else if choices.is_empty() {
+    line == "{name} gets no place."
+  } else {
+    promises.refusal_count(run.events, hero) == choices.size
+      and line == "{name} has no choices left, and gets no place."
+  }
+}
+
+// Who has a club that the hero missed, or none unless it ranks each of them above the hero.
+pub spec fn true_members_line(school: School, club: Club, bench: [Size], hero: Size) -> [u8]? {
+  if not (every holder in bench { club.prefers(holder, hero) }) { return none }
+  (start, end) = ("{club.name} ends with ".bytes, " ahead of {name_of(school, hero)} there.".bytes)
+  match bench.size {
+    0 => none
+    1 => start + names_of(school, bench) + ", who is" + end
+    2 => start + names_of(school, bench) + ", both" + end
+    3..=6 => start + names_of(school, bench) + ", all" + end
+    else => start + decimal_with_commas(bench.size) + " others, all" + end
+  }
+}
+
+// After the verdict, there's a line for each club that turned the hero away and has any seats.
+pub spec fn is_true_ending(school: School, run: Run, hero: Size, lines: [Text]) -> Bool {
+  applicant = school.applicants.get(hero) else return false
+  missed = applicant.choices.first_items(promises.refusal_count(run.events, hero))
+    .filter(club => school.clubs[club].capacity > 0)
+  lines.size == missed.size + 1
+    and is_true_verdict(school, run, hero, lines[0])
+    and every at, club in missed {
+      true_members_line(school, school.clubs[club], run.benches[club], hero) is some(line)
+        and lines[at + 1] == line
+    }
 }

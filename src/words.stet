@@ -19,6 +19,8 @@ pub fn ordinal(position: Int) -> Text {
 
 // Joins names as a sentence would.
 pub fn series(names: [Text]) -> Text {
+  claim result == wording.in_series(names)
+
   last = names.last() else return "nobody"
   if names.size == 1 { last } else { "{names[..names.size - 1].join(", ")} and {last}" }
 }
