@@ -18,6 +18,8 @@ const footer_height = 36
 
 // Everyone in the school, round by round.
 pub fn overview(school: School, run: Run) -> Text {
+  proved require promises.is_true_run(school, run)
+
   scene = choreography.whole_school(school, run)
   dance = choreography.arrange(school, run, scene, events => 1500 + 500 * min(events.size, 8))
   lawn_label = "Everyone starts on the lawn, and comes back if they run out of choices."

@@ -20,6 +20,10 @@ pub data Run { benches: List<List<Size>>, events: List<Event> }
 
 // The position of the applicant's place in their own ranking, or none if they have no place.
 pub fn Run.choice_won(self, school: School, applicant: Size) -> Size? {
+  claim if promises.places_were_asked_for(school, @benches) {
+    (result is not none) == @benches.any(bench => bench.has(applicant))
+  }
+
   school.applicants[applicant].choices.find_where(club => @benches[club].has(applicant))
 }
 
@@ -185,6 +189,7 @@ pub fn run(school: School) -> Run {
   claim promises.is_in_answering_order(school, result.events)
   claim promises.seats_last_the_round(result.events)
   claim terminates
+  claim never panics
 
   var state = State {
     benches: List.filled(school.clubs.size, List<Size>()),

@@ -3,6 +3,7 @@ import markup
 import ./choreography { Beat, Choreography }
 import ./lettering { Style }
 import ./matching { Answer, Event, Run }
+import ./promises
 import ./school { School }
 import ./story { Chapter, Story }
 import ./summary
@@ -102,6 +103,8 @@ fn round_page(school: School, timeline: Timeline, beat: Beat, height: Int) -> Ht
 
 // The rules, then a page for each round, and then the outcome.
 pub fn commentary(school: School, run: Run, dance: Choreography, timeline: Timeline) -> Panel {
+  proved require promises.is_true_run(school, run)
+
   height = max(dance.yard.height, 300)
   rules = [
     Note(none, "Everyone without a seat tries their best remaining choice."),

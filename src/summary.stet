@@ -1,6 +1,8 @@
 // The outcome of a run, in words.
 import ./matching { Run }
+import ./promises
 import ./school { School }
+import ./wording
 import ./words
 
 pub fn headline(run: Run) -> Text {
@@ -15,8 +17,13 @@ pub fn club_line(school: School, run: Run, club: Size) -> Text {
 }
 
 pub fn unplaced_line(school: School, run: Run) -> Text {
+  proved require promises.is_true_run(school, run)
+  claim result == wording.true_unplaced_line(school, run)
+
   var unplaced = List<Size>()
   for applicant in 0..school.applicants.size {
+    invariant unplaced == wording.unplaced_below(run, applicant)
+
     if run.choice_won(school, applicant) is none { unplaced.push(applicant) }
   }
 
@@ -24,12 +31,17 @@ pub fn unplaced_line(school: School, run: Run) -> Text {
 }
 
 pub fn place_of(school: School, run: Run, applicant: Size) -> Text {
+  proved require promises.is_true_run(school, run)
+  claim wording.is_true_place(school, run, applicant, result)
+
   choice = run.choice_won(school, applicant) else return "no place"
   club = school.applicants[applicant].choices[choice]
   "{school.clubs[club].name}, {words.ordinal(choice)} choice"
 }
 
 pub fn report(school: School, run: Run) -> Text {
+  proved require promises.is_true_run(school, run)
+
   var text = "{school.title}\n{headline(run)}.\n\n"
   for club in 0..school.clubs.size { text += "{club_line(school, run, club)}\n" }
   text += "{unplaced_line(school, run)}\n\n"

@@ -1,5 +1,5 @@
-// Each sentence that a story can have, beside what has to be so for it to be true. These are only
-// for claims. They share no code with the story, so that one slip can't change both.
+// Each sentence that a story or a result can have, beside what has to be so for it to be true.
+// These are only for claims. They share no code with the story, so that one slip can't change both.
 import ./matching { Event, Run }
 import ./promises
 import ./school { Applicant, Club, School }
@@ -21,7 +21,7 @@ pub spec fn in_series(names: [Text]) -> [u8] {
   }
 }
 
-pub spec fn names_of(school: School, applicants: [Size]) -> [u8] {
+pub spec fn names_of(school: School, applicants: [Int]) -> [u8] {
   in_series(applicants.map(applicant => name_of(school, applicant)))
 }
 
@@ -110,4 +110,20 @@ pub spec fn is_true_ending(school: School, run: Run, hero: Size, lines: [Text]) 
       true_members_line(school, school.clubs[club], run.benches[club], hero) is some(line)
         and lines[at + 1] == line
     }
+}
+
+// Those of the first `count` applicants who are on no bench, in sign-up order.
+pub spec fn unplaced_below(run: Run, count: Int) -> [Int] {
+  range_list(0, count).filter(applicant => not run.benches.any(bench => bench.has(applicant)))
+}
+
+pub spec fn true_unplaced_line(school: School, run: Run) -> [u8] {
+  "Without a place: " + names_of(school, unplaced_below(run, school.applicants.size))
+}
+
+pub spec fn is_true_place(school: School, run: Run, applicant: Size, place: Str) -> Bool {
+  if not run.benches.any(bench => bench.has(applicant)) { return place == "no place" }
+  any choice, club in school.applicants[applicant].choices {
+    run.benches[club].has(applicant) and place == "{school.clubs[club].name}, {nth(choice)} choice"
+  }
 }
