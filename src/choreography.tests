@@ -60,9 +60,16 @@ fn check_against_run(school: School, run: Run, scene: Scene) {
   }
 }
 
-test "after each round, everyone is where the run put them" (sketch: Sketch) {
-  school = sketch.school()
+fn check_every_scene(school: School) {
   run = matching.run(school)
   check_against_run(school, run, whole_school(school, run))
   for hero in 0..school.applicants.size { check_against_run(school, run, around(run, hero)) }
+}
+
+test "after each round, everyone is where the run put them" (sketch: Sketch) {
+  check_every_scene(sketch.school())
+}
+
+test "everyone in a busy school is where the run put them" (seed: u32) {
+  check_every_scene(samples.busy_school(seed))
 }

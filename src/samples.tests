@@ -1,4 +1,5 @@
-// Small generated schools, for the tests of every module.
+// Generated schools and a textbook run, for the tests of every module.
+import random
 import ./school { Applicant, Club, School }
 
 pub type Few = Int where 0 <= it <= 5
@@ -27,4 +28,53 @@ pub fn Sketch.school(self) -> School {
   }
 
   School { title: "Sample", applicants, clubs }
+}
+
+fn shuffled(edit rng: random.Rng, count: Size) -> List<Size> {
+  var numbers: List<Size> = List.filled_by(count, number => number)
+  rng.shuffle(edit numbers)
+  numbers
+}
+
+// Most sketches have little competition. Here about twenty applicants, who all ask for something,
+// compete for a few clubs, so there are long chains of bumps, and several at one club in a round.
+pub fn busy_school(seed: u32) -> School {
+  var rng = random.new(seed), clubs = List<Club>(), applicants = List<Applicant>()
+  (applicant_count, club_count) = (15 + rng.below(10), 3 + rng.below(4))
+  for at in 0..club_count {
+    listed = shuffled(edit rng, applicant_count)
+    capacity = rng.below(if at == 0 { 9 } else { 4 })
+    clubs.push(Club.listing("C{at}", capacity, listed[..rng.below(applicant_count + 1)]))
+  }
+
+  for at in 0..applicant_count {
+    ranking = shuffled(edit rng, club_count)
+    applicants.push(Applicant { name: "A{at}", choices: ranking[..1 + rng.below(club_count)] })
+  }
+
+  School { title: "Sample", applicants, clubs }
+}
+
+// Plays the rounds as the textbook does: each club pools its holders and newcomers, and keeps the
+// best. Returns each club's holders after each round, with the best first.
+pub fn model_rounds(school: School) -> List<List<List<Size>>> {
+  var rounds: List<List<List<Size>>> = [List.filled(school.clubs.size, List<Size>())]
+  var tried = List.filled(school.applicants.size, 0)
+  loop {
+    before = rounds[rounds.size - 1]
+    var pools = copy before
+    for who, applicant in school.applicants {
+      if before.any(bench => bench.has(who)) { continue }
+      pools[applicant.choices.get(tried[who]) else continue].push(who)
+      tried[who] += 1
+    }
+
+    if pools == before { return rounds }
+    for at, club in school.clubs {
+      pools[at].sort_by(who => club.priorities.get(who) else (100 + who))
+      pools[at].truncate(club.capacity)
+    }
+
+    rounds.push(pools)
+  }
 }

@@ -53,34 +53,9 @@ test "a large club's members are counted" {
   expect story_of(crowd, 7).ends_with("Art ends with 7 others, all ahead of P7 there.\n")
 }
 
-// Plays the rounds as the textbook does: each club pools its holders and newcomers, and keeps the
-// best. Returns each club's holders after each round, with the best first.
-fn model_rounds(school: School) -> List<List<List<Size>>> {
-  var rounds: List<List<List<Size>>> = [List.filled(school.clubs.size, List<Size>())]
-  var tried = List.filled(school.applicants.size, 0)
-  loop {
-    before = rounds[rounds.size - 1]
-    var pools = copy before
-    for who, applicant in school.applicants {
-      if before.any(bench => bench.has(who)) { continue }
-      pools[applicant.choices.get(tried[who]) else continue].push(who)
-      tried[who] += 1
-    }
-
-    if pools == before { return rounds }
-    for at, club in school.clubs {
-      pools[at].sort_by(who => club.priorities.get(who) else (100 + who))
-      pools[at].truncate(club.capacity)
-    }
-
-    rounds.push(pools)
-  }
-}
-
-test "each club that was missed is explained, by naming someone who had the seat" (sketch: Sketch) {
-  school = sketch.school()
+fn check_against_textbook(school: School) {
   run = matching.run(school)
-  rounds = model_rounds(school)
+  rounds = samples.model_rounds(school)
   for hero, applicant in school.applicants {
     var missed = List<Size>()
     for Chapter { event, text } in tell(school, run, hero).chapters {
@@ -108,5 +83,24 @@ test "each club that was missed is explained, by naming someone who had the seat
 
     won = applicant.choices.find_where(club => rounds[rounds.size - 1][club].has(hero))
     expect missed == applicant.choices[..won else applicant.choices.size]
+  }
+}
+
+test "each club that was missed is explained, by naming someone who had the seat" (sketch: Sketch) {
+  check_against_textbook(sketch.school())
+}
+
+test "a busy school's stories agree with a textbook run" (seed: u32) {
+  check_against_textbook(samples.busy_school(seed))
+}
+
+test "a story's text has the choices, each chapter with its round, and the ending" (seed: u32) {
+  school = samples.busy_school(seed)
+  run = matching.run(school)
+  for hero, applicant in school.applicants {
+    story = tell(school, run, hero)
+    opening = "A{hero} asks for {applicant.choices.map(club => "C{club}").join(", then ")}."
+    chapters = story.chapters.map(chapter => "Round {chapter.event.round}: {chapter.text}")
+    expect story.text() == ([opening] + chapters + story.ending).join("\n") + "\n"
   }
 }
