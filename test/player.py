@@ -1,0 +1,63 @@
+"""Reads one of the program's SVG files as a viewer would see it at a given time, from 0 to 1."""
+import xml.etree.ElementTree as xml
+
+
+class Film:
+    def __init__(self, source):
+        self.root = xml.fromstring(source)
+        for element in self.root.iter():
+            element.tag = element.tag.removeprefix("{http://www.w3.org/2000/svg}")
+        self.keys = {each: keys(each) for each in self.root.iterfind(".//*[@keyTimes]")}
+        self.clubs = self.root.findall(".//g[@class='club']")
+        self.figures = {
+            mover.find("g/title").text: mover
+            for mover in self.root.iterfind(".//g[@class='figure']/..")
+        }
+        assert len(self.figures) == len(self.root.findall(".//g[@class='figure']"))
+
+    def value(self, animation, time):
+        return [value for at, value in self.keys[animation] if at <= time][-1]
+
+    def shown(self, parent, time):
+        """Yields the elements below the parent that aren't hidden."""
+        for child in parent:
+            switch = child.find("animate[@attributeName='display']")
+            display = child.get("display") if switch is None else self.value(switch, time)
+            if child.tag != "defs" and display != "none":
+                yield child
+                yield from self.shown(child, time)
+
+    def texts(self, parent, time):
+        return [each.text for each in self.shown(parent, time) if each.tag == "text"]
+
+    def round_times(self):
+        """Returns when each round that the header announces starts and ends."""
+        times = {}
+        for label in self.root.iterfind("g/animate/.."):
+            words = label.find("text").text.split()
+            if words[0] == "Round":
+                _, (start, _), (end, _) = self.keys[label[0]]
+                assert int(words[1]) not in times
+                times[int(words[1])] = (start, end)
+        return times
+
+    def benches(self, time):
+        """Returns the names of the figures on each club's seats, in the order of the seats."""
+        spots = {}
+        for name, mover in self.figures.items():
+            spots.setdefault(self.value(mover[0], time), []).append(name)
+        return {
+            club.find("text").text: [
+                name
+                for seat in club.iter("use")
+                for name in spots.get(f"{seat.get('x')},{seat.get('y')}", [])
+            ]
+            for club in self.clubs
+        }
+
+
+def keys(animation):
+    times = [float(time) for time in animation.get("keyTimes").split(";")]
+    values = animation.get("values").split(";")
+    assert len(times) == len(values) and times == sorted(times) and times[0] == 0 and times[-1] <= 1
+    return list(zip(times, values))
