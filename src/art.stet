@@ -109,7 +109,7 @@ pub fn figure(
   spotlight: Html = if is_hero { "<use href='#spotlight'/>" } else { "" }
   skin = skins[applicant % skins.size]
   number_style = Style { size: 13, color: "#fff", is_bold: true, anchor: :middle }
-  number = timeline.by_turns(moves.choices, choice => number_style.line("{choice + 1}", 0, -18, 17))
+  number = timeline.by_turns(moves.choices, choice => number_style.line("{choice + 1}", 0, -18, 20))
   pose = timeline.by_turns(moves.poses, pose => "<use href='#{pose}'/>")
   body: Html = """
     <g class='figure' color='{skin}'><title>{name}</title>{spotlight}

@@ -8,6 +8,7 @@ class Film:
         for element in self.root.iter():
             element.tag = element.tag.removeprefix("{http://www.w3.org/2000/svg}")
         self.keys = {each: keys(each) for each in self.root.iterfind(".//*[@keyTimes]")}
+        self.defs = {f"#{part.get('id')}": part for part in self.root.find("defs")}
         self.clubs = self.root.findall(".//g[@class='club']")
         self.figures = {
             mover.find("g/title").text: mover
@@ -29,6 +30,11 @@ class Film:
 
     def texts(self, parent, time):
         return [each.text for each in self.shown(parent, time) if each.tag == "text"]
+
+    def parts(self, parent, time):
+        """Returns the shapes that are used below the parent, and those that they use in turn."""
+        used = [each.get("href") for each in self.shown(parent, time) if each.tag == "use"]
+        return used + [inner for part in used for inner in self.parts(self.defs[part], time)]
 
     def round_times(self):
         """Returns when each round that the header announces starts and ends."""
