@@ -10,7 +10,7 @@ from player import Film
 from textbook import Club, School
 
 INSTANT = 1e-7
-BADGES = {"#held-badge": "held", "#refused-badge": "refused", "#bumped-badge": "bumped"}
+HELD, REFUSED, BUMPED = BADGES = "#held-badge", "#refused-badge", "#bumped-badge"
 
 
 def nth(number):
@@ -20,6 +20,10 @@ def nth(number):
 
 def counted(count, one, many):
     return f"{count:,} {one if count == 1 else many}"
+
+
+def series(names):
+    return " and ".join(filter(None, [", ".join(names[:-1]), *names[-1:]])) or "nobody"
 
 
 def check_rounds(film, rounds):
@@ -59,19 +63,70 @@ def check_figures(film, school, rounds, hero=None):
         badges = {}
         for name, club, answer, other in tries:
             shirts[name] = [str(school.rankings[name].index(club) + 1)]
-            badges[name] = ["refused" if answer == "refused" else "held"]
+            badges[name] = [REFUSED if answer == "refused" else HELD]
             if answer == "bumps":
-                badges[other] = ["bumped"]
+                badges[other] = [BUMPED]
         for name, figure in film.figures.items():
             words = " ".join(film.texts(figure, time))
             assert words == " ".join(shirts.get(name, []) + [name]), (words, time)
             parts = film.parts(figure, time)
-            assert [BADGES[part] for part in parts if part in BADGES] == badges.get(name, []), name
+            assert [part for part in parts if part in BADGES] == badges.get(name, []), name
             assert parts.count("#eyes") == 1
             assert ("#spotlight" in parts) == (name == hero)
 
 
-def check_narration(film, story):
+def check_layout(film, notes):
+    """No note is on top of another, or runs off the panel."""
+    edges = [0] + [y for note in notes for y in (note.top - 14, note.bottom)] + [film.panel_height]
+    assert edges == sorted(edges)
+
+
+def check_page(film, time, heading, expected):
+    """The page has the expected badges and texts. It only counts those that can't fit."""
+    assert film.headings(time) == [heading]
+    notes = film.notes(time)
+    check_layout(film, notes)
+    shown = [(note.badge, note.text) for note in notes]
+    if shown == expected:
+        return
+    kept = len(shown) - 1
+    assert shown == expected[:kept] + [(None, f"… and {len(expected) - kept:,} more.")], shown
+    most_lines = len(expected[kept][1]) // 40 + 1
+    assert notes[-1].top + 19 * most_lines + 23 > film.panel_height, shown
+
+
+def caption(name, club, answer, other):
+    if answer == "held":
+        return HELD, f"{club} holds a free seat for {name}."
+    if answer == "bumps":
+        return BUMPED, f"{name} bumps {other} from {club}."
+    why = f"{other} has the last seat" if other else "it has no seats"
+    return REFUSED, f"{club} refuses {name}: {why}."
+
+
+def check_commentary(film, school, rounds):
+    assert film.headings(0) == ["How it works"] and len(film.notes(0)) == 3
+    for number, (start, end) in film.round_times().items():
+        tries = rounds[number].tries
+        who = counted(len(tries), "applicant tries", "applicants try")
+        heading = f"{who} their {'first' if number == 1 else 'next'} choice"
+        captions = [caption(*each) for each in tries]
+        captions.sort(key=lambda note: [BUMPED, REFUSED, HELD].index(note[0]))
+        check_page(film, start, heading, [])
+        check_page(film, end - INSTANT, heading, captions)
+    outcome = rounds[-1].benches
+    lines = [
+        f"{club} ({len(bench):,} of {counted(school.clubs[club].seats, 'seat', 'seats')}): "
+        + series(bench)
+        for club, bench in outcome.items()
+    ]
+    placed = set().union(*outcome.values())
+    unplaced = [name for name in school.rankings if name not in placed]
+    lines.append(f"Without a place: {series(unplaced)}")
+    check_page(film, 1, "Who gets which spot", [(None, line) for line in lines])
+
+
+def check_narration(film, story, rounds, hero):
     """The replay has the printed story, and each part appears during the round that it tells of."""
     notes = film.root.findall(".//g[@class='note']")
     assert [" ".join(note.itertext()) for note in notes] == story.splitlines()
@@ -81,6 +136,23 @@ def check_narration(film, story):
         if part.startswith("Round"):
             start, end = film.round_times()[int(part.split()[1])]
             assert start < appears < end
+    opening, *rest = story.splitlines()
+    told = [(None, opening)]
+    for number, (_, end) in film.round_times().items():
+        for name, _, answer, other in rounds[number].tries:
+            if name == hero:
+                told.append((REFUSED if answer == "refused" else HELD, rest.pop(0)))
+            elif other == hero:
+                told.append((BUMPED, rest.pop(0)))
+            else:
+                continue
+            assert told[-1][1].startswith(f"Round {number}: ")
+        assert [(note.badge, note.text) for note in film.notes(end - INSTANT)] == told, number
+        assert film.highlighted(end - INSTANT) == [told[-1][1]]
+    told += [(None, line) for line in rest]
+    assert [(note.badge, note.text) for note in film.notes(1)] == told
+    assert film.highlighted(1) == rest
+    check_layout(film, film.notes(1))
 
 
 def spots(*arguments):
@@ -94,6 +166,7 @@ def check_school(school):
     check_rounds(overview, rounds)
     check_signs(overview, school, rounds[-1].benches)
     check_figures(overview, school, rounds)
+    check_commentary(overview, school, rounds)
     for hero, ranking in list(school.rankings.items())[:10]:
         replay = Film(spots("replay", "school", hero))
         replayed = textbook.as_replayed(rounds, hero)
@@ -102,7 +175,7 @@ def check_school(school):
         check_figures(replay, school, replayed, hero)
         won = [at for at, club in enumerate(ranking) if hero in rounds[-1].benches[club]]
         assert list(replay.benches(1)) == ranking[: won[0] + 1 if won else None]
-        check_narration(replay, spots("story", "school", hero).decode())
+        check_narration(replay, spots("story", "school", hero).decode(), replayed, hero)
 
 
 check_school(textbook.random_school(0, 0, 0, 0, 0))

@@ -1,5 +1,9 @@
 """Reads one of the program's SVG files as a viewer would see it at a given time, from 0 to 1."""
 import xml.etree.ElementTree as xml
+from collections import namedtuple
+
+# A paragraph in the panel. `top` and `bottom` are the baselines of its first and last lines.
+Note = namedtuple("Note", "badge text top bottom")
 
 
 class Film:
@@ -8,6 +12,8 @@ class Film:
         for element in self.root.iter():
             element.tag = element.tag.removeprefix("{http://www.w3.org/2000/svg}")
         self.keys = {each: keys(each) for each in self.root.iterfind(".//*[@keyTimes]")}
+        self.panel = self.root.find("g/g/rect[@width='380']/..")
+        self.panel_height = int(self.panel[0].get("height"))
         self.defs = {f"#{part.get('id')}": part for part in self.root.find("defs")}
         self.clubs = self.root.findall(".//g[@class='club']")
         self.figures = {
@@ -35,6 +41,30 @@ class Film:
         """Returns the shapes that are used below the parent, and those that they use in turn."""
         used = [each.get("href") for each in self.shown(parent, time) if each.tag == "use"]
         return used + [inner for part in used for inner in self.parts(self.defs[part], time)]
+
+    def notes(self, time):
+        notes = []
+        for note in self.shown(self.panel, time):
+            if note.get("class") == "note":
+                badge = next((use.get("href") for use in note.iter("use")), None)
+                lines = note.findall("text")
+                text = " ".join(line.text for line in lines)
+                notes.append(Note(badge, text, int(lines[0].get("y")), int(lines[-1].get("y"))))
+        return notes
+
+    def headings(self, time):
+        shown = self.shown(self.panel, time)
+        return [each.text for each in shown if each.get("font-size") == "18"]
+
+    def highlighted(self, time):
+        """Returns the text of each note that has a highlight behind it."""
+        marks = [each for each in self.shown(self.panel, time) if each.get("rx")]
+        spans = [(int(mark.get("y")), int(mark.get("height"))) for mark in marks]
+        return [
+            note.text
+            for note in self.notes(time)
+            if any(top < note.top and note.bottom < top + height for top, height in spans)
+        ]
 
     def round_times(self):
         """Returns when each round that the header announces starts and ends."""
