@@ -34,6 +34,28 @@ def check_rounds(film, rounds):
     assert list(film.benches(1).items()) == list(rounds[-1].benches.items())
 
 
+def check_frame(film, title, rounds):
+    last = len(rounds) - 1
+    assert film.root.find("title").text == title and film.header(0) == [title]
+    for number, (start, _) in film.round_times().items():
+        assert film.header(start) == [title, f"Round {number} of {last}"]
+    ending = f"Settled after {counted(last, 'round', 'rounds')}"
+    assert film.header(1) == [title, ending if last else "Nobody asked for a club"]
+    legend = [each.get("href") or each.text for each in film.legend[1:7]]
+    assert legend == [HELD, "held for now", REFUSED, "refused", BUMPED, "bumped"]
+
+
+def check_playback(film):
+    """Everything keeps the same time, and a viewer that can't animate shows the last frame."""
+    assert len({(each.get("dur"), each.get("repeatCount")) for each in film.keys}) == 1
+    for group in film.root.iterfind(".//*[@keyTimes]/.."):
+        animation, last = group[0], film.value(group[0], 1)
+        if animation.tag == "animate":
+            assert group.get("display") == last and animation.get("calcMode") == "discrete"
+        else:
+            assert group.get("transform") == f"translate({last})"
+
+
 def check_signs(film, school, outcome, hero=None):
     for plot, club in zip(film.clubs, outcome):
         seats, listed = school.clubs[club]
@@ -159,16 +181,27 @@ def spots(*arguments):
     return subprocess.check_output([os.environ["PROGRAM"], *arguments])
 
 
+def play(*arguments):
+    """Draws the picture twice, since the same file has to give the same run every time."""
+    source = spots(*arguments)
+    assert spots(*arguments) == source
+    film = Film(source)
+    check_playback(film)
+    return film
+
+
 def check_school(school):
     textbook.save(school, "school")
     rounds = textbook.rounds_of(school)
-    overview = Film(spots("animate", "school"))
+    overview = play("animate", "school")
+    check_frame(overview, "Spring", rounds)
     check_rounds(overview, rounds)
     check_signs(overview, school, rounds[-1].benches)
     check_figures(overview, school, rounds)
     check_commentary(overview, school, rounds)
     for hero, ranking in list(school.rankings.items())[:10]:
-        replay = Film(spots("replay", "school", hero))
+        replay = play("replay", "school", hero)
+        check_frame(replay, f"{hero}'s story · Spring", rounds)
         replayed = textbook.as_replayed(rounds, hero)
         check_rounds(replay, replayed)
         check_signs(replay, school, replayed[-1].benches, hero)

@@ -14,6 +14,7 @@ class Film:
         self.keys = {each: keys(each) for each in self.root.iterfind(".//*[@keyTimes]")}
         self.panel = self.root.find("g/g/rect[@width='380']/..")
         self.panel_height = int(self.panel[0].get("height"))
+        self.legend = self.root[-1]
         self.defs = {f"#{part.get('id')}": part for part in self.root.find("defs")}
         self.clubs = self.root.findall(".//g[@class='club']")
         self.figures = {
@@ -36,6 +37,10 @@ class Film:
 
     def texts(self, parent, time):
         return [each.text for each in self.shown(parent, time) if each.tag == "text"]
+
+    def header(self, time):
+        labels = self.root.findall("text") + self.root.findall("g/animate/../text")
+        return [each.text for each in self.shown(self.root, time) if each in labels]
 
     def parts(self, parent, time):
         """Returns the shapes that are used below the parent, and those that they use in turn."""
