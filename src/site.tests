@@ -1,0 +1,27 @@
+import ./matching
+import ./samples
+
+// The text inside each of these elements, in order.
+fn contents(page: Str, tag: Str) -> List<Text> {
+  page.split_text("<{tag}>")
+    .list()[1..]
+    .map(part => part.cut_text("</{tag}>").0.replace("&#39;", "'"))
+}
+
+test "the page has the outcome, and each applicant's own place, replay and story" (seed: u32) {
+  school = samples.busy_school(seed)
+  run = matching.run(school)
+  page = index(school, run)
+  report = summary.report(school, run).lines()
+  expect "{contents(page, "h2")[0]}." == report[1]
+  expect contents(page, "li").join("\n") == report[3..4 + school.clubs.size].join("\n")
+  sections = contents(page, "details")
+  expect sections.size == school.applicants.size
+  for who, section in sections {
+    [heading] = contents(section, "summary") else panic("a section has one heading")
+    expect heading.replace("<b>", "").replace("</b>", "") == report[5 + school.clubs.size + who]
+    paragraphs = contents(section, "p")
+    expect paragraphs[0] == "<a href=\"./replay-{who + 1}-a{who}.svg\">Watch A{who}'s replay</a>"
+    expect paragraphs[1..].join("\n") + "\n" == story.tell(school, run, who).text()
+  }
+}
