@@ -30,6 +30,8 @@
 - A replay shows only the clubs that its applicant tried and the people who sat there. It skips the
   rounds in which its applicant tries nothing and nobody takes a seat at those clubs.
 - A bench is drawn with at most 24 seats that stay empty. Its sign has the real capacity.
+- The last line of a sign is cut short at a word if it's too long, but a replay's always keeps the
+  rank. A shirt has room for three digits.
 - In a picture, a name that's too long is squeezed and then cut short. Captions that don't fit beside
   the yard are counted, with bumps and refusals shown first. A replay always has every chapter.
 - A figure's looks come from its position in the file, and say nothing about the child.

@@ -25,8 +25,8 @@ const hair_colors: List<Literal> = [
 
 const hair_styles = 4
 
-// The words on a club's sign.
-pub data Sign { name: Text, note: Text, detail: Text }
+// The words on a club's sign. A long `detail` is cut short, but its `ending` is always shown.
+pub data Sign { name: Text, note: Text, detail: Text, ending: Text = "" }
 
 pub fn ground(yard: Yard, lawn_label: Str) -> Html {
   var pieces = List<Html>()
@@ -79,7 +79,7 @@ pub fn club(yard: Yard, plot: Plot, number: Size, sign: Sign) -> Html {
   detail_style = Style { size: 11, color: "#fff" }
   words = detail_style.wrap(sign.detail, width - 36)
   brief = if words.size == 1 { words[0] } else { "{words[0]} …" }
-  detail = detail_style.line(brief, left + 10, plot.top + 48, width - 20)
+  detail = detail_style.line(brief + sign.ending, left + 10, plot.top + 48, width - 20)
   seats: List<Html> = List.filled_by(plot.seats, seat => {
     spot = yard.seat(plot, seat)
     "<use href='#seat' x='{spot.x}' y='{spot.y}'/>"

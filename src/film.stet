@@ -54,12 +54,13 @@ pub fn replay(school: School, run: Run, hero: Size) -> Text {
 fn replay_sign(school: School, club: Size, hero: Size) -> Sign {
   applicant = school.applicants[hero]
   choice = applicant.choices.find(club) else panic("an applicant only tries their own choices")
-  standing = match school.clubs[club].priorities.get(hero) {
-    some(position) => "ranks {applicant.name} {words.ordinal(position)}"
-    none => "doesn't list {applicant.name}"
+  (verb, ending): (Str, Text) = match school.clubs[club].priorities.get(hero) {
+    some(position) => ("ranks", " {words.ordinal(position)}")
+    none => ("doesn't list", "")
   }
 
-  Sign { ..overview_sign(school, club), detail: "{words.ordinal(choice)} choice, which {standing}" }
+  detail = "{words.ordinal(choice)} choice, which {verb} {applicant.name}"
+  Sign { ..overview_sign(school, club), detail, ending }
 }
 
 fn timeline_of(dance: Choreography) -> Timeline { Timeline { duration: dance.duration() } }
