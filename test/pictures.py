@@ -195,6 +195,8 @@ def check_school(school):
     rounds = textbook.rounds_of(school)
     overview = play("animate", "school")
     check_frame(overview, "Spring", rounds)
+    lawn = "Everyone starts on the lawn, and comes back if they run out of choices."
+    assert lawn in overview.texts(overview.root, 0)
     check_rounds(overview, rounds)
     check_signs(overview, school, rounds[-1].benches)
     check_figures(overview, school, rounds)
@@ -202,6 +204,8 @@ def check_school(school):
     for hero, ranking in list(school.rankings.items())[:10]:
         replay = play("replay", "school", hero)
         check_frame(replay, f"{hero}'s story · Spring", rounds)
+        lawn = f"This shows the clubs that {hero} tried, and everyone who sat there."
+        assert lawn in replay.texts(replay.root, 0)
         replayed = textbook.as_replayed(rounds, hero)
         check_rounds(replay, replayed)
         check_signs(replay, school, replayed[-1].benches, hero)

@@ -35,5 +35,11 @@ expect_exit 3 "$PROGRAM" publish school new/site
 expect_exit 2 "$PROGRAM" result missing
 expect_text err 'no such file or folder'
 
+# Output that's lost isn't reported as a success.
+if [ -c /dev/full ]; then
+  expect_exit 3 sh -c '"$PROGRAM" animate school > /dev/full'
+  expect_text err 'the output is incomplete'
+fi
+
 expect_exit 0 "$PROGRAM" --help
 expect_text out usage
