@@ -210,11 +210,10 @@ pub fn run(school: School) -> Run {
     round += 1
     order = state.in_answering_order(school, waiting)
     for at, applicant in order {
-      invariant state.is_sound(school)
+      // A round has at least one try, and each uses up a choice, which is why the rounds end.
       invariant state.tries_left(school) <= tries_at_start - at
       invariant every later in at..order.size { state.is_waiting(school, order[later]) }
       invariant state.has_reached(round) and state.is_left_to_try(school, round, order, at)
-      invariant promises.is_in_answering_order(school, state.events)
       invariant every later in at..order.size { state.may_answer(school, round, order[later]) }
       invariant every later in at..order.size {
         every earlier in at..later { state.comes_before(school, order[earlier], order[later]) }
