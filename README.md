@@ -48,7 +48,10 @@ about 20 seconds and saves 1.6 GB.
 
 ## What's proved, and what's tested
 
-These are proved of the matching, for every school. src/promises.stet has the exact statements.
+These are proved for every school. src/promises.stet has the exact statements about the matching,
+and src/wording.stet has each sentence beside what makes it true.
+
+The matching:
 
 - No club ever holds more applicants than it has seats.
 - In the outcome, nobody has two places, or a place that they didn't ask for.
@@ -56,18 +59,41 @@ These are proved of the matching, for every school. src/promises.stet has the ex
 - Every recorded event is true of the bench at that moment. Whoever is bumped, or is named as having
   the last seat, is the lowest of a full club's holders, and the one who wins the seat ranks higher.
 - The events lead to the outcome, and turn each applicant away once for each club that they missed.
+- Every event has the right round. A first try is in round 1, and any other is in the round after
+  the applicant was turned away.
+- In a round, a club answers its best newcomer first. It never bumps someone in the round in which
+  it gave them a seat, or named them in a refusal.
+- The matching ends, and doesn't crash unless memory runs out.
+
+The words:
+
 - A story has one chapter for each recorded event in which its applicant tried a club or was bumped,
   in order, and no other chapters.
-- The matching never runs forever.
+- Each chapter names the people, the club and the choice of its event, and its reason is true. The
+  ranks are the club's own, with the winner's first. "Doesn't list" is only said of someone who
+  isn't listed, and "signed up first" only when neither is, and the winner did.
+- A story's closing lines give the applicant's real place, or say that there's none. Then each club
+  that they missed, unless it has no seats, has a line with its members or their number, and all of
+  those are ahead of the applicant there.
+- The place that's given for an applicant, as in "Band, 2nd choice", is their real one, and "Without
+  a place" names just those who have none.
+- No command can tell a story or give results from a run that isn't true of that school.
+
+The proofs start once the file has been read, and stop at those sentences. They don't cover putting
+them on a page or in a picture. They take Stet's libraries as correct.
 
 These are only tested:
 
-- Reading the file into rankings and priorities.
-- The wording of stories, captions and results, including each story's opening and closing lines.
-  The chapters are compared with a textbook run on generated schools.
-- The numbers of the rounds, and that no other stable outcome is better for any applicant.
-- The pictures. A script reads the SVG's keyframes, and compares each round's benches with a
-  textbook run, for schools of up to 1,000 applicants.
+- Reading the file into rankings and priorities, and finding the applicant whom a command names.
+- The rest of the words: a story's opening line, the "Round 5:" before a chapter, each club's line
+  in the results and the count of rounds. These, and the way that the sentences are put together in
+  `story`, `result` and index.html, are checked on generated schools.
+- That no other stable outcome is better for any applicant, and that a run repeats exactly.
+- The pictures. test/pictures.py, which needs python3, plays the SVG's keyframes for schools of up
+  to 1,000 applicants, and compares each round with a textbook run. It checks who's in each seat,
+  the signs, the shirts, the names, the badges, the captions, the header, the last page, each
+  chapter of a replay, and what a viewer that can't animate shows. No test looks at how a browser
+  draws them.
 - That a published folder which has its index.html has every picture too, whatever failed.
 
 Indexes and arithmetic that aren't proved safe are checked as the program runs.
