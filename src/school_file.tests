@@ -48,6 +48,13 @@ test "each mistake is reported with its line" {
   expect complaint("club Go, 1 seat: Ada, Ada\napplicant Ada:") == `1: "Ada" is in this list twice`
 }
 
+test "a comment or a title doesn't swallow the lines after an odd line break" {
+  message = "this line has an odd line break in it, so save the file with LF or CR LF line endings"
+  expect complaint("# Spring\rclub Art, 1 seat:\rapplicant Ada: Art\r") == "1: {message}"
+  expect complaint("title: Spring\rclub Art, 1 seat:\rapplicant Ada: Art\r") == "1: {message}"
+  expect complaint("club Art, 1 seat:\n# Late\u{2028}applicant Ada: Art\n") == "2: {message}"
+}
+
 test "a capacity is a whole number of seats" {
   seats =
     each("", ", 2", ", -1 seats", ", 1.5 seats", ", two seats", ", 99999999999999999999 seats")
