@@ -62,20 +62,64 @@ test "a capacity is a whole number of seats" {
     == `1: a club needs a number of seats, as in "club Chess, 2 seats:"`
 }
 
-test "a school that's written out reads back the same" (sketch: Sketch) {
-  school = sketch.school()
-  var text = "title: {school.title}\n"
+fn lines_of(school: School) -> List<Text> {
+  var lines: List<Text> = ["title: {school.title}"]
   for club in school.clubs {
     names = club.priorities.keys().map(listed => school.applicants[listed].name)
-    text += "club {club.name}, {club.capacity} seats: {names.join(", ")}\n"
+    lines.push("club {club.name}, {club.capacity} seats: {names.join(", ")}")
   }
 
   for applicant in school.applicants {
     names = applicant.choices.map(club => school.clubs[club].name)
-    text += "applicant {applicant.name}: {names.join(", ")}\n"
+    lines.push("applicant {applicant.name}: {names.join(", ")}")
   }
 
-  expect parse(text) == school
+  lines
+}
+
+test "a school that's written out reads back the same" (sketch: Sketch) {
+  school = sketch.school()
+  expect parse(lines_of(school).join("\n") + "\n") == school
+}
+
+// Everything that Unicode says ends a line.
+table Ending          | characters: Str {
+  lf                  | "\n"
+  cr_lf               | "\r\n"
+  cr                  | "\r"
+  vertical_tab        | "\u{b}"
+  form_feed           | "\u{c}"
+  next_line           | "\u{85}"
+  line_separator      | "\u{2028}"
+  paragraph_separator | "\u{2029}"
+}
+
+// How a line ends, and how the comment above it does, if there is one.
+data Layout { ending: Ending, comment: Ending? }
+
+test "however its lines end, a file is read in full or refused" (
+  sketch: Sketch,
+  layouts: List<Layout>,
+) {
+  school = sketch.school()
+  var text = "", endings = List<Ending>()
+  for at, line in lines_of(school) {
+    layout = layouts.get(at) else Layout { ending: :lf, comment: none }
+    if layout.comment is some(ending) {
+      text += "#\tA note{ending.characters}"
+      endings.push(ending)
+    }
+
+    text += "{line}{layout.ending.characters}"
+    endings.push(layout.ending)
+  }
+
+  found = parse(text) catch _ {
+    expect endings.any(ending => ending is not :lf | :cr_lf)
+    return
+  }
+
+  expect found == school
 }
 
 test "a damaged file is read, or refused at one of its lines" (position: u16, new_byte: u8) {
