@@ -26,6 +26,7 @@
 - A club may have 0 seats, and then its refusals name nobody. A school may be empty.
 - A name that's unknown, defined twice or listed twice is a mistake, and so is a control character.
   Only one mistake is reported, with its line.
+- A line ends with LF or CR LF. Any other line break inside a line, even a comment, is a mistake.
 - A story closes with who has each missed club in the end, by name for up to six, and else by count.
 - A replay shows only the clubs that its applicant tried and the people who sat there. It skips the
   rounds in which its applicant tries nothing and nobody takes a seat at those clubs.

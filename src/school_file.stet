@@ -75,12 +75,24 @@ fn read_capacity(text: Str) -> Size? {
   Size.of(try digits.parse_digits(10))
 }
 
+// Some editors end a line at these and others don't, so there's no telling where a comment stops.
+fn is_odd_line_break(char: Char) -> Bool {
+  char is '\r' | '\u{b}' | '\u{c}' | '\u{85}' | '\u{2028}' | '\u{2029}'
+}
+
 pub fn parse(text: Str) -> School {
   var title: Text? = none, capacities = List<Size>()
   var clubs = Register { kind: "club" }, applicants = Register { kind: "applicant" }
   for index, raw in text.trim_prefix("\u{feff}").lines() {
     line = index + 1
     content = unicode.trim(raw)
+    if content.char_list().any(is_odd_line_break) {
+      fail Mistake {
+        line,
+        message: "this line has an odd line break in it, so save the file with LF or CR LF line endings",
+      }
+    }
+
     if content.is_empty() or content.starts_with("#") { continue }
     (head, some(rest)) = content.cut(':')
       else fail Mistake { line, message: "this line needs a colon" }
