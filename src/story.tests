@@ -40,6 +40,20 @@ test "a bump, and then a club with no seats" {
   ]
 }
 
+test "a bump in the round in which a better newcomer takes the last free seat" {
+  file = """
+    club Art, 0 seats:
+    club Chess, 2 seats: Kai, Elena, Mateo
+    applicant Mateo: Chess
+    applicant Elena: Art, Chess
+    applicant Kai: Art, Chess
+    """
+  expect story_of(file, 0).lines()[2]
+    == "Round 2: Chess has no free seat left for Elena, and bumps Mateo, the lowest of those it held. Elena takes the seat. Chess ranks Elena 2nd and Mateo 3rd."
+  expect story_of(file, 1).lines()[2]
+    == "Round 2: Elena tries Chess (2nd choice). It has no free seat left, but Elena takes the seat from Mateo. Chess ranks Elena 2nd and Mateo 3rd."
+}
+
 test "a refusal that sign-up order decides" {
   expect story_of(crowded_band, 4).lines()[1]
     == "Round 1: Ed tries Band (1st choice) and is refused, since Di has the last of its 2 seats. Band lists neither of them, and Di signed up first."
