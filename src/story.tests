@@ -108,6 +108,31 @@ test "a busy school's stories agree with a textbook run" (seed: u32) {
   check_against_textbook(samples.busy_school(seed))
 }
 
+// Everyone in a round arrives at once, so a replay only shows a bench as they find it and as they
+// leave it. Whatever a chapter says about room has to be so in one of those.
+test "what a chapter says about a club's room is what the replay shows" (seed: u32) {
+  school = samples.busy_school(seed)
+  run = matching.run(school)
+  rounds = samples.model_rounds(school)
+  for hero in 0..school.applicants.size {
+    for Chapter { event, text } in tell(school, run, hero).chapters {
+      capacity = school.clubs[event.club].capacity
+      starts_full = rounds[event.round - 1][event.club].size == capacity
+      ends_full = rounds[event.round][event.club].size == capacity
+      phrases: [(Str, Bool)] = [
+        ("full", starts_full),
+        ("a free seat", not starts_full),
+        ("no free seat left", ends_full),
+        ("the last of its", ends_full),
+        ("its only seat", ends_full and capacity == 1),
+        ("no seats", capacity == 0),
+      ]
+      expect phrases.any(((phrase, _)) => text.contains(phrase))
+      for (phrase, is_so) in phrases { expect is_so or not text.contains(phrase) }
+    }
+  }
+}
+
 test "a story's text has the choices, each chapter with its round, and the ending" (seed: u32) {
   school = samples.busy_school(seed)
   run = matching.run(school)
