@@ -20,7 +20,8 @@
 
 ## Other rules
 - In a round, everyone without a seat tries at once, and each club answers its best newcomer first.
-  So nobody is held and bumped in the same round.
+  So nobody is held and bumped in the same round. A better newcomer may take the last free seat in
+  that round, so a story says "no free seat left", and never that a club was full on arrival.
 - A newcomer who bumps someone takes that very seat. If several do, the best newcomer takes the seat
   of the lowest holder, and so on. Names are listed in the order of the seats.
 - A club may have 0 seats, and then its refusals name nobody. A school may be empty.

@@ -21,7 +21,7 @@ shows the outcome. `publish` needs a folder that's new or empty, so that two run
 
 A story reads like this:
 
-    Round 5: Chess is full when Elena arrives, and bumps Mateo, the lowest of those it held. Elena takes the seat. Chess ranks Elena 2nd and Mateo 4th.
+    Round 5: Chess has no free seat left for Elena, and bumps Mateo, the lowest of those it held. Elena takes the seat. Chess ranks Elena 2nd and Mateo 4th.
 
 The exit code is 1 for a mistake in the file or an unknown applicant, 2 for a wrong command line or
 a file that can't be read, and 3 if the output can't be written.

@@ -73,11 +73,11 @@ fn explain(school: School, event: Event, hero: Size) -> Text {
       bumped_name = school.applicants[bumped].name
       why = reason(school, club, event.applicant, bumped)
       if bumped != hero {
-        return "{tries}. It's full, but {name} takes the seat from {bumped_name}. {why}"
+        return "{tries}. It has no free seat left, but {name} takes the seat from {bumped_name}. {why}"
       }
 
       lowest = if club.capacity == 1 { "" } else { ", the lowest of those it held" }
-      "{club.name} is full when {name} arrives, and bumps {bumped_name}{lowest}. {name} takes the seat. {why}"
+      "{club.name} has no free seat left for {name}, and bumps {bumped_name}{lowest}. {name} takes the seat. {why}"
     }
     :full(holder) => {
       seat = if club.capacity == 1 {

@@ -23,7 +23,7 @@ test "a refusal, and then a seat that's taken from someone" {
   expect story_of(crowded_band, 0).lines() == [
     "Ada asks for Art, then Band.",
     "Round 1: Ada tries Art (1st choice) and is refused, since Ben has its only seat. Art ranks Ben 1st and Ada 2nd.",
-    "Round 2: Ada tries Band (2nd choice). It's full, but Ada takes the seat from Di. Band ranks Ada 1st, and doesn't list Di.",
+    "Round 2: Ada tries Band (2nd choice). It has no free seat left, but Ada takes the seat from Di. Band ranks Ada 1st, and doesn't list Di.",
     "Ada gets Band (2nd choice).",
     "Art ends with Ben, who is ahead of Ada there.",
   ]
@@ -33,7 +33,7 @@ test "a bump, and then a club with no seats" {
   expect story_of(crowded_band, 3).lines() == [
     "Di asks for Band, then Chess.",
     "Round 1: Di tries Band (1st choice). It has a free seat, and holds it for Di.",
-    "Round 2: Band is full when Ada arrives, and bumps Di, the lowest of those it held. Ada takes the seat. Band ranks Ada 1st, and doesn't list Di.",
+    "Round 2: Band has no free seat left for Ada, and bumps Di, the lowest of those it held. Ada takes the seat. Band ranks Ada 1st, and doesn't list Di.",
     "Round 3: Di tries Chess (2nd choice) and is refused, since it has no seats.",
     "Di has no choices left, and gets no place.",
     "Band ends with Cy and Ada, both ahead of Di there.",
@@ -90,7 +90,7 @@ fn check_against_textbook(school: School) {
         missed.push(event.club)
       } else {
         expect not before.has(hero) and after.has(hero)
-        expect text.contains("free seat")
+        expect text.contains("a free seat")
           or before.any(loser => not after.has(loser) and text.contains("seat from A{loser}."))
       }
     }

@@ -51,13 +51,13 @@ pub spec fn true_chapter(school: School, event: Event, hero: Size) -> Text? {
     :held(_) => "{tries}. It has a free seat, and holds it for {name}."
     :held_instead_of(_, bumped) if bumped == hero => {
       why = try true_reason(school, club, event.applicant, hero)
-      bump = "{club.name} is full when {name} arrives, and bumps {name_of(school, hero)}"
+      bump = "{club.name} has no free seat left for {name}, and bumps {name_of(school, hero)}"
       if club.capacity == 1 { return "{bump}. {name} takes the seat. {why}" }
       "{bump}, the lowest of those it held. {name} takes the seat. {why}"
     }
     :held_instead_of(_, bumped) => {
       why = try true_reason(school, club, event.applicant, bumped)
-      "{tries}. It's full, but {name} takes the seat from {name_of(school, bumped)}. {why}"
+      "{tries}. It has no free seat left, but {name} takes the seat from {name_of(school, bumped)}. {why}"
     }
     :full(holder) => {
       why = try true_reason(school, club, holder, event.applicant)
