@@ -72,6 +72,20 @@ test "publish saves every picture, and a page that links to them" with scenarios
   })
 }
 
+// Without the left-to-right marks, a browser draws "refuses Sara: Maryam has" with the two names
+// swapped, and puts the 2 of "2nd" before the name.
+test "right-to-left names keep their places in a sentence" with scenarios {
+  (sara, maryam) = ("سارة", "مريم")
+  school = "club Art, 1 seat: {maryam}, {sara}\napplicant {sara}: Art\napplicant {maryam}: Art"
+  scenarios.run(main, autostart: false, files: [("school", school)], () => {
+    expect run_command("animate school").stdout.contains("refuses {sara}\u{200e}: {maryam}")
+    expect run_command("replay school {sara}").stdout.contains("ranks {sara}\u{200e} 2nd")
+    expect run_command("publish school site") == CommandResult {}
+    expect (read_file("site/index.html") else "").contains("and {sara}\u{200e} 2nd")
+    expect run_command("story school {sara}").stdout.contains("and {sara} 2nd")
+  })
+}
+
 test "publish leaves a folder that's in use as it was" with scenarios {
   with_tool(() => {
     expect run_command("publish small site").exit_code == 0
