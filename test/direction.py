@@ -1,0 +1,63 @@
+#!/usr/bin/env python3
+"""Checks that a browser would draw nothing backwards but the inside of one right-to-left name."""
+import html
+import os
+import random
+import re
+import subprocess
+import sys
+import unicodedata
+from pathlib import Path
+
+sys.dont_write_bytecode = True  # The helpers are in the project's own folder.
+import textbook
+from textbook import Club, School
+
+DIRECTIONS = {"L": "L", "R": "R", "AL": "R", "AN": "R", "EN": "9"}
+
+
+def backward_runs(line):
+    """In an English line, Unicode may reverse all from a right-to-left letter to the last such
+    letter or digit that comes before anything left-to-right."""
+    directions = "".join(DIRECTIONS.get(unicodedata.bidirectional(char), " ") for char in line)
+    return [line[slice(*run.span())] for run in re.finditer("R([^L]*[R9])?", directions)]
+
+
+def lines_of(source):
+    """Returns each element's text. Bold text and links are part of the line around them."""
+    joined = re.sub(r"</?(b|a)\b[^>]*>", "", source)
+    return [html.unescape(text) for text in re.split("<[^>]*>", joined)]
+
+
+def one_letter_of_each_script():
+    letters = {}
+    for char in map(chr, range(sys.maxunicode + 1)):
+        if char.isalpha() and unicodedata.bidirectional(char) in ("R", "AL"):
+            letters[tuple(unicodedata.name(char).split()[:2]), ord(char) >> 12] = char
+    return list(dict.fromkeys(unicodedata.normalize("NFC", x.lower()) for x in letters.values()))
+
+
+def check(seed, names, club_names):
+    draw = random.Random(seed)
+    clubs = {
+        club: Club(draw.randint(0, 4), draw.sample(names, draw.randint(0, len(names))))
+        for club in club_names
+    }
+    rankings = {name: draw.sample(club_names, draw.randint(1, 4)) for name in names}
+    textbook.save(School(clubs, rankings), "school")
+    subprocess.check_call([os.environ["PROGRAM"], "publish", "school", f"site{seed}"])
+    for path in sorted(Path(f"site{seed}").iterdir()):
+        source = path.read_text(encoding="utf-8")
+        for line in lines_of(source):
+            for run in backward_runs(line):
+                assert any(run in name for name in names + club_names), (path.name, line)
+        if path.name in ("matching.svg", "index.html"):
+            assert all(name in html.unescape(source) for name in names), path.name
+
+
+CLUBS = ["שחמט", "كرة القدم", "חוג 2", "3D דפוס", "דרמה (א)", "Art"]
+NAMES = ["مريم", "سارة", "علي", "ג'ון", "א. כהן", "דן 2", "7 דן", "Noa נועה", "נועה Noa", "Ada"]
+NAMES += ["عبد الرحمن محمد عبد الله بن إبراهيم الهاشمي", "٣ علي"]
+for seed in range(10):
+    check(seed, NAMES, CLUBS)
+check(10, one_letter_of_each_script(), CLUBS)
