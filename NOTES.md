@@ -36,5 +36,7 @@
   rank. A shirt has room for three digits.
 - In a picture, a name that's too long is squeezed and then cut short. Captions that don't fit beside
   the yard are counted, with bumps and refusals shown first. A replay always has every chapter.
+- In the pictures and the page, a name in a right-to-left script is followed by an invisible mark
+  (U+200E), so that it keeps its place in a sentence. `result` and `story` print no such marks.
 - A figure's looks come from its position in the file, and say nothing about the child.
 - If `publish` fails partway, it leaves what it saved. Empty the folder before trying again.

@@ -1,6 +1,7 @@
 // What the yard and the figures look like. The shapes that repeat are in parts.html.
 import markup
 import ./choreography { Figure }
+import ./direction
 import ./lettering { Style }
 import ./timeline { Timeline }
 import ./yard { Plot, Yard, aisle_width, cell_width }
@@ -78,7 +79,7 @@ pub fn club(yard: Yard, plot: Plot, number: Size, sign: Sign) -> Html {
   note = note_style.line(sign.note, left + width - 10, plot.top + 30, note_width)
   detail_style = Style { size: 11, color: "#fff" }
   words = detail_style.wrap(sign.detail, width - 36)
-  brief = if words.size == 1 { words[0] } else { "{words[0]} …" }
+  brief = if words.size == 1 { words[0] } else { direction.closed("{words[0]} …") }
   detail = detail_style.line(brief + sign.ending, left + 10, plot.top + 48, width - 20)
   seats: List<Html> = List.filled_by(plot.seats, seat => {
     spot = yard.seat(plot, seat)

@@ -70,16 +70,17 @@ fn carry_out(command: Command) {
       print(story.tell(school, matching.run(school), hero).text())
     }
     :animate(file) => {
-      school = load(file)
+      school = load(file).for_browser()
       print(film.overview(school, matching.run(school)))
     }
     :replay(file, name) => {
-      school = load(file)
-      hero = find_applicant(school, name)
+      as_written = load(file)
+      hero = find_applicant(as_written, name)
+      school = as_written.for_browser()
       print(film.replay(school, matching.run(school), hero))
     }
     :publish(file, folder) => {
-      school = load(file)
+      school = load(file).for_browser()
       publish(school, folder.path()) catch e { fail Failure.write_failed("{e}") }
     }
   }

@@ -1,5 +1,6 @@
 // What the organizer supplies: the applicants with their rankings, and the clubs with their
 // capacities and priorities. Applicants and clubs are known by their positions in the two lists.
+import ./direction
 import ./wording
 import ./words
 
@@ -27,6 +28,27 @@ pub fn School.names_of(self, applicants: [Size]) -> Text {
   claim result == wording.names_of(self, applicants)
 
   words.series(applicants.map(applicant => @applicants[applicant].name))
+}
+
+// The same school, with names that keep their places when a browser draws a sentence.
+pub fn School.for_browser(self) -> School {
+  claim result.applicants.size == @applicants.size and result.clubs.size == @clubs.size
+  claim every at, applicant in @applicants {
+    result.applicants[at].name == direction.closed(applicant.name)
+      and result.applicants[at].choices == applicant.choices
+  }
+
+  claim every at, club in @clubs {
+    result.clubs[at].name == direction.closed(club.name)
+      and result.clubs[at].capacity == club.capacity
+      and result.clubs[at].priorities == club.priorities
+  }
+
+  School {
+    title: @title,
+    applicants: @applicants.map(one => Applicant { ..one, name: direction.closed(one.name) }),
+    clubs: @clubs.map(one => Club { ..one, name: direction.closed(one.name) }),
+  }
 }
 
 // `listed` has applicants in order of priority, with the highest first.
