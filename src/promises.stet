@@ -184,6 +184,8 @@ pub spec fn seats_last_the_round(events: [Event]) -> Bool {
 // What's needed of a run in order to tell of it.
 pub spec fn is_true_run(school: School, run: Run) -> Bool {
   is_true_history(school, run.events)
+    and has_true_rounds(run.events)
+    and is_in_answering_order(school, run.events)
     and history_explains(school, run.events, run.benches)
     and places_were_asked_for(school, run.benches)
     and nobody_sits_twice(run.benches)
