@@ -9,6 +9,18 @@
   of its last seat at that moment: the lowest in its priorities of those that it was holding.
 - **May families see other children's names and priorities?** The spec asks for the names, and
   speaks of sample applicants, so nothing is hidden. Think again before using real children's data.
+- **When are two names the same child?** Only when they differ in case, spacing or how an accent is
+  encoded. So "Ada" and "Ada" with a pasted zero-width space are two applicants, and can get two
+  seats, while Turkish "İpek" isn't found as "ipek". We could ignore invisible characters and accents,
+  and refuse more names as defined twice.
+- **Must a picture tell long names apart?** They're cut short, so "Alexandria Montgomery-Smith" and
+  "Alexandria Montgomery-Jones" have the same tag, and long clubs' signs can lose "(Monday)" and
+  "(Tuesday)". The captions have them in full. We could draw wider benches.
+- **Must the film's last page have the whole outcome?** With some 400 applicants it may end in
+  "… and 4 more.", and the first line to go is "Without a place". `result` and index.html have it
+  all. We could make the picture taller, or put that line first.
+- **Should printed text mark right-to-left names, as the pictures do?** It doesn't, so that it can be
+  searched and its names pasted back. But a terminal or an e-mail may then swap two such names.
 
 ## Rules that must always hold
 1. No club ever holds more applicants than it has seats.
@@ -37,6 +49,6 @@
 - In a picture, a name that's too long is squeezed and then cut short. Captions that don't fit beside
   the yard are counted, with bumps and refusals shown first. A replay always has every chapter.
 - In the pictures and the page, a name in a right-to-left script is followed by an invisible mark
-  (U+200E), so that it keeps its place in a sentence. `result` and `story` print no such marks.
+  (U+200E), so that it keeps its place in a sentence.
 - A figure's looks come from its position in the file, and say nothing about the child.
 - If `publish` fails partway, it leaves what it saved. Empty the folder before trying again.

@@ -43,8 +43,9 @@ colon, and its case doesn't matter. Applicants whom a club doesn't list come aft
 *sign-up order*, which is the order of the `applicant` lines.
 
 There's no limit on size, but the pictures are easiest to follow with a few dozen applicants. With
-2,000 applicants and 50 clubs, `animate` takes under a second and prints 10 MB, and `publish` takes
-about 20 seconds and saves 1.6 GB.
+2,000 applicants and 50 clubs, `animate` takes under a second, and the sizes depend on how many
+clubs each applicant tries. If each ranks 5, `animate` prints 6 MB, and `publish` saves 0.5 GB in a
+few seconds. If each ranks all 50, it's 25 MB, and 6 GB in about 40 seconds.
 
 ## What's proved, and what's tested
 
@@ -79,8 +80,9 @@ The words:
   a place" names just those who have none.
 - No command can tell a story or give results from a run that isn't true of that school.
 
-The proofs start once the file has been read, and stop at those sentences. They don't cover putting
-them on a page or in a picture. They take Stet's libraries as correct.
+The proofs start once the file has been read, so a child who's entered under two spellings counts as
+two applicants. They stop at those sentences, and don't cover putting them on a page or in a picture.
+They take Stet's libraries as correct.
 
 These are only tested:
 
@@ -88,12 +90,16 @@ These are only tested:
 - The rest of the words: a story's opening line, the "Round 5:" before a chapter, each club's line
   in the results and the count of rounds. These, and the way that the sentences are put together in
   `story`, `result` and index.html, are checked on generated schools.
+- That what a chapter says about a free seat agrees with the bench that its replay shows. The proofs
+  are about the bench when the club answers, which is after any better newcomers in that round.
 - That no other stable outcome is better for any applicant, and that a run repeats exactly.
 - The pictures. test/pictures.py, which needs python3, plays the SVG's keyframes for schools of up
   to 1,000 applicants, and compares each round with a textbook run. It checks who's in each seat,
   the signs, the shirts, the names, the badges, the captions, the header, the last page, each
   chapter of a replay, and what a viewer that can't animate shows. No test looks at how a browser
   draws them.
+- That names in right-to-left scripts, such as Arabic and Hebrew, keep their places in a sentence in
+  the pictures and the page. test/direction.py checks that by Unicode's rules.
 - That a published folder which has its index.html has every picture too, whatever failed.
 
 Indexes and arithmetic that aren't proved safe are checked as the program runs.
