@@ -1,14 +1,6 @@
 # Notes
 
 ## Open questions about the spec
-- **What if a club's priorities leave an applicant out?** The spec says that nobody may be left
-  wanting a club that has room, so being left out can't mean being barred. Such applicants come
-  after everyone on the list, in the order of the file, which we call sign-up order. An explanation
-  says so whenever that decided a seat. A school that wants a lottery should shuffle the file.
-- **Who "took the seat" when a full club refuses someone who never sat there?** We name the holder
-  of its last seat at that moment: the lowest in its priorities of those that it was holding.
-- **May families see other children's names and priorities?** The spec asks for the names, and
-  speaks of sample applicants, so nothing is hidden. Think again before using real children's data.
 - **When are two names the same child?** Only when they differ in case, spacing or how an accent is
   encoded. So "Ada" and "Ada" with a pasted zero-width space are two applicants, and can get two
   seats, while Turkish "İpek" isn't found as "ipek". We could ignore invisible characters and accents,
@@ -31,6 +23,11 @@
 6. The matching always settles, and the same file always gives the same outcome.
 
 ## Other rules
+- Applicants whom a club doesn't list come last, in sign-up order. An explanation says so whenever
+  that decided a seat.
+- When a full club refuses someone, the refusal names the holder of its last seat at that moment: the
+  lowest in its priorities of those that it was holding.
+- Stories and replays name other children, and give their ranks.
 - In a round, everyone without a seat tries at once, and each club answers its best newcomer first.
   So nobody is held and bumped in the same round. A better newcomer may take the last free seat in
   that round, so a story says "no free seat left", and never that a club was full on arrival.
