@@ -51,6 +51,56 @@ test "story finds an applicant whatever the case" with scenarios {
   })
 }
 
+fn with_school(school: Str, scene: fn()) {
+  scenarios.run(main, autostart: false, files: [("school", school)], scene)
+}
+
+test "an invisible character doesn't make a new name" with scenarios {
+  (lines, message) = each(
+    (
+      "club Art, 1 seat:\napplicant Ada: Chess\napplicant Ada\u{200b}: Art",
+      "line 4: the applicant \"Ada\u{200b}\" is already on line 3",
+    ),
+    ("applicant Ada: Chess, Chess\u{200d}", "line 2: \"Chess\u{200d}\" is in this list twice"),
+    ("applicant \u{200b} \u{2060}: Chess", "line 2: a name is missing"),
+  )
+  with_school("club Chess, 1 seat:\n{lines}\n", () => {
+    expect run_command("result school")
+      == CommandResult { exit_code: 1, stderr: "spots: {message}\n" }
+  })
+}
+
+test "a name is found whatever is hidden in it, and is shown as it was defined" with scenarios {
+  school = """
+    club Chess, 1 seat: ada \u{200b} lee\u{2060}, Zoë
+    club Art, 2 seats:
+    applicant Zoe: Che\u{ad}ss, Art
+    applicant Zoë: Chess, \u{feff}Art
+    applicant Ada Lee\u{200f}: Chess
+    applicant Mat\u{ad}eo: Art
+    """
+  expected = """
+    Who gets which spot
+    Settled after 2 rounds.
+
+    Chess (1 of 1 seat): Ada Lee
+    Art (2 of 2 seats): Zoë and Zoe
+    Without a place: Mat\u{ad}eo
+
+    Zoe: Art, 2nd choice
+    Zoë: Art, 2nd choice
+    Ada Lee: Chess, 1st choice
+    Mat\u{ad}eo: no place
+
+    """
+  with_school(school, () => {
+    expect run_command("result school") == CommandResult { stdout: expected }
+    expect run_command("story school mateo").stdout.starts_with("Mat\u{ad}eo asks for Art.")
+    expect run_command("story school '\u{202a}ada \u{200b} lee\u{202c}'").stdout
+      .starts_with("Ada Lee asks for Chess.")
+  })
+}
+
 const pictures: List<(Text, Text)> = [
   ("matching.svg", "animate small"),
   ("replay-1-ada.svg", "replay small Ada"),
