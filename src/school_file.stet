@@ -4,6 +4,7 @@
 //     club Chess, 2 seats: Ben, Ada
 //     applicant Ada: Chess, Drama
 import unicode
+import ./names
 import ./school { Applicant, Club, School }
 
 pub data Mistake { line: Int, message: Text }
@@ -81,6 +82,21 @@ fn is_odd_line_break(char: Char) -> Bool {
 }
 
 pub fn parse(text: Str) -> School {
+  // No child is entered twice, which could win them a second place, and nor is any club.
+  claim if succeeds {
+    every at, one in result.applicants {
+      every other in 0..at {
+        names.key(result.applicants[other].name) != names.key(one.name)
+      }
+    }
+  }
+
+  claim if succeeds {
+    every at, one in result.clubs {
+      every other in 0..at { names.key(result.clubs[other].name) != names.key(one.name) }
+    }
+  }
+
   var title: Text? = none, capacities = List<Size>()
   var clubs = Register { kind: "club" }, applicants = Register { kind: "applicant" }
   for index, raw in text.trim_prefix("\u{feff}").lines() {

@@ -1,3 +1,4 @@
+import random
 import ./samples { Sketch }
 
 const example = """
@@ -62,24 +63,82 @@ test "a capacity is a whole number of seats" {
     == `1: a club needs a number of seats, as in "club Chess, 2 seats:"`
 }
 
-fn lines_of(school: School) -> List<Text> {
+// `mention` says how a name is written in a list.
+fn lines_with(school: School, mention: fn(Str) -> Text) -> List<Text> {
   var lines: List<Text> = ["title: {school.title}"]
   for club in school.clubs {
-    names = club.priorities.keys().map(listed => school.applicants[listed].name)
-    lines.push("club {club.name}, {club.capacity} seats: {names.join(", ")}")
+    list = club.priorities.keys().map(listed => mention(school.applicants[listed].name))
+    lines.push("club {club.name}, {club.capacity} seats: {list.join(", ")}")
   }
 
   for applicant in school.applicants {
-    names = applicant.choices.map(club => school.clubs[club].name)
-    lines.push("applicant {applicant.name}: {names.join(", ")}")
+    list = applicant.choices.map(club => mention(school.clubs[club].name))
+    lines.push("applicant {applicant.name}: {list.join(", ")}")
   }
 
   lines
 }
 
+fn lines_of(school: School) -> List<Text> { lines_with(school, name => name) }
+
 test "a school that's written out reads back the same" (sketch: Sketch) {
   school = sketch.school()
   expect parse(lines_of(school).join("\n") + "\n") == school
+}
+
+// Unicode's default-ignorable characters, without those that embed, override or isolate a
+// direction.
+const invisible_ranges: List<(u32, u32)> = [
+  (0xad, 0xad),
+  (0x34f, 0x34f),
+  (0x61c, 0x61c),
+  (0x115f, 0x1160),
+  (0x17b4, 0x17b5),
+  (0x180b, 0x180f),
+  (0x200b, 0x200d),
+  (0x200e, 0x200f),
+  (0x2060, 0x2065),
+  (0x206a, 0x206f),
+  (0x3164, 0x3164),
+  (0xfe00, 0xfe0f),
+  (0xfeff, 0xfeff),
+  (0xffa0, 0xffa0),
+  (0xfff0, 0xfff8),
+  (0x1bca0, 0x1bca3),
+  (0x1d173, 0x1d17a),
+  (0xe0000, 0xe0fff),
+]
+
+// The same name to a reader: invisible characters are scattered in it, and in the space around it.
+fn disguised(edit rng: random.Rng, name: Str) -> Text {
+  var text = ""
+  for char in "  {name}  ".chars {
+    text.push_char(char)
+    while rng.below(3) == 0 {
+      (first, last) = invisible_ranges[rng.below(invisible_ranges.size)]
+      code = u32(first + rng.below(last - first + 1))
+      text.push_char(Char.of(code) else panic("it's a character"))
+    }
+  }
+
+  text
+}
+
+test "whatever is hidden in a name, it means the same child or club" (seed: u32) {
+  var rng = random.new(seed)
+  school = samples.busy_school(seed)
+  text = lines_with(school, name => disguised(edit rng, name)).join("\n")
+  expect parse(text) == school
+  (child, club) = (disguised(edit rng, "A1"), disguised(edit rng, "C1"))
+  (lines, message) = each(
+    ("applicant {child}:", "is already on line"),
+    ("club {club}, 1 seat:", "is already on line"),
+    ("applicant New: C1, {club}", "is in this list twice"),
+    ("club New, 1 seat: {child}, A1", "is in this list twice"),
+    ("applicant {disguised(edit rng, "")}:", "a name is missing"),
+    ("applicant New: C1, {disguised(edit rng, "")}", "a name is missing"),
+  )
+  expect complaint("{text}\n{lines}").contains(message)
 }
 
 // Everything that Unicode says ends a line.

@@ -1,0 +1,17 @@
+// When two names are the same.
+import unicode
+
+// Two names are the same if their keys are. Accents count, but case, spacing and the invisible
+// characters don't. Those go first, since one can keep two spaces, or a letter and its accent,
+// apart.
+pub fn key(name: Str) -> Text {
+  var visible = ""
+  for char in name.chars {
+    if not unicode.is_default_ignorable(char) { visible.push_char(char) }
+  }
+
+  unicode.name_key(unicode.words(visible).join(" "))
+}
+
+expect key(" ADA \u{200b} Lee\u{200e}") == key("ada lee") and key("Zoe\u{34f}\u{308}") == key("Zoë")
+expect key("Zoe") != key("Zoë") and key("İpek") != key("ipek") and key("Ada Lee") != key("Adalee")
