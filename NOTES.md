@@ -1,10 +1,6 @@
 # Notes
 
 ## Open questions about the spec
-- **When are two names the same child?** Only when they differ in case, spacing or how an accent is
-  encoded. So "Ada" and "Ada" with a pasted zero-width space are two applicants, and can get two
-  seats, while Turkish "İpek" isn't found as "ipek". We could ignore invisible characters and accents,
-  and refuse more names as defined twice.
 - **Must a picture tell long names apart?** They're cut short, so "Alexandria Montgomery-Smith" and
   "Alexandria Montgomery-Jones" have the same tag, and long clubs' signs can lose "(Monday)" and
   "(Tuesday)". The captions have them in full. We could draw wider benches.
@@ -21,6 +17,8 @@
 4. Every explanation matches an event that really happened, and no refusal goes unexplained.
 5. The pictures show the run as it was: after each round, everyone sits where the run put them.
 6. The matching always settles, and the same file always gives the same outcome.
+7. Nobody gets a second place by an invisible difference in their name, and a name that's copied in
+   full from any story, result or page finds the same child or club.
 
 ## Other rules
 - Applicants whom a club doesn't list come last, in sign-up order. An explanation says so whenever
@@ -36,6 +34,9 @@
 - A club may have 0 seats, and then its refusals name nobody. A school may be empty.
 - A name that's unknown, defined twice or listed twice is a mistake, and so is a control character.
   Only one mistake is reported, with its line.
+- A name of only invisible characters is missing, even if it's all that a list has.
+- The direction marks U+200E, U+200F and U+061C are dropped from a name. Elsewhere, as in the title,
+  they're control characters. Otherwise a name is shown as on the line that defines it.
 - A line ends with LF or CR LF. Any other line break inside a line, even a comment, is a mistake.
 - A story closes with who has each missed club in the end, by name for up to six, and else by count.
 - A replay shows only the clubs that its applicant tried and the people who sat there. It skips the

@@ -39,8 +39,13 @@ a file that can't be read, and 3 if the output can't be written.
     applicant Ben: Chess
 
 The title is optional, and either kind of list may be empty. A name can have spaces, but no comma or
-colon, and its case doesn't matter. Applicants whom a club doesn't list come after those it does, in
-*sign-up order*, which is the order of the `applicant` lines.
+colon. Applicants whom a club doesn't list come after those it does, in *sign-up order*, which is the
+order of the `applicant` lines.
+
+In the file and on the command line, names are compared without their case, extra spaces or invisible
+characters (Unicode's default-ignorable ones, such as a zero-width space). So you can paste a name
+from any story, result or page. Accents still count: Zoe and Zoë are two children, and so are İpek
+and ipek. So are two names that are spelled with look-alike letters from different alphabets.
 
 There's no limit on size, but the pictures are easiest to follow with a few dozen applicants. With
 2,000 applicants and 50 clubs, `animate` takes under a second, and the sizes depend on how many
@@ -51,6 +56,11 @@ few seconds. If each ranks all 50, it's 25 MB, and 6 GB in about 40 seconds.
 
 These are proved for every school. src/promises.stet has the exact statements about the matching,
 and src/wording.stet has each sentence beside what makes it true.
+
+The file:
+
+- A file that's accepted has no two applicants, and no two clubs, whose names compare as the same.
+  The comparison itself is only tested.
 
 The matching:
 
@@ -80,13 +90,14 @@ The words:
   a place" names just those who have none.
 - No command can tell a story or give results from a run that isn't true of that school.
 
-The proofs start once the file has been read, so a child who's entered under two spellings counts as
-two applicants. They stop at those sentences, and don't cover putting them on a page or in a picture.
+The other proofs start once the file has been read, so a child who's entered under two spellings counts
+as two applicants. They stop at those sentences, and don't cover putting them on a page or in a picture.
 They take Stet's libraries as correct.
 
 These are only tested:
 
-- Reading the file into rankings and priorities, and finding the applicant whom a command names.
+- Reading the file into rankings and priorities, what's ignored when names are compared, and finding
+  the applicant whom a command names.
 - The rest of the words: a story's opening line, the "Round 5:" before a chapter, each club's line
   in the results and the count of rounds. These, and the way that the sentences are put together in
   `story`, `result` and index.html, are checked on generated schools.

@@ -17,4 +17,9 @@ pub fn closed(text: Str) -> Text {
   if text.char_list().any(is_right_to_left) { text + left_to_right_mark } else { text }
 }
 
+// Takes out that mark, and the two right-to-left ones that other programs add in the same way.
+pub fn without_marks(text: Str) -> Text {
+  text.replace(left_to_right_mark, "").replace("\u{200f}", "").replace("\u{61c}", "")
+}
+
 expect closed("Zoë 李") == "Zoë 李" and closed("דן 2") == "דן 2\u{200e}"

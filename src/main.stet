@@ -2,9 +2,9 @@
 import cli
 import io
 import system
-import unicode
 import ./film
 import ./matching
+import ./names
 import ./school { School }
 import ./school_file
 import ./site
@@ -32,8 +32,8 @@ fn load(file: cli.File) -> School {
 }
 
 fn find_applicant(school: School, name: Str) -> Size {
-  key = unicode.name_key(unicode.words(name).join(" "))
-  school.applicants.find_where(applicant => unicode.name_key(applicant.name) == key)
+  key = names.key(name)
+  school.applicants.find_where(applicant => names.key(applicant.name) == key)
     else fail Failure.bad_input("there is no applicant named \"{name}\"")
 }
 

@@ -13,5 +13,10 @@ pub fn key(name: Str) -> Text {
   unicode.name_key(unicode.words(visible).join(" "))
 }
 
+// Whether the name has nothing that counts.
+pub fn is_blank(name: Str) -> Bool {
+  name.char_list().all(char => char.is_space() or unicode.is_default_ignorable(char))
+}
+
 expect key(" ADA \u{200b} Lee\u{200e}") == key("ada lee") and key("Zoe\u{34f}\u{308}") == key("Zoë")
 expect key("Zoe") != key("Zoë") and key("İpek") != key("ipek") and key("Ada Lee") != key("Adalee")

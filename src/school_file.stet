@@ -4,6 +4,7 @@
 //     club Chess, 2 seats: Ben, Ada
 //     applicant Ada: Chess, Drama
 import unicode
+import ./direction
 import ./names
 import ./school { Applicant, Club, School }
 
@@ -16,6 +17,7 @@ data Entry { line: Int, name: Text, listed: List<Text> }
 
 // The clubs, or the applicants.
 type Register { kind: Text, entries: List<Entry> = [], positions: Map<Text, Size> = Map() }
+  claim every at, entry in @entries { @positions.get(names.key(entry.name)) == at }
 
 fn Register.add(edit self, line: Int, name: Str, list: Str) {
   listed: List<Text> = if unicode.trim(list).is_empty() {
@@ -25,7 +27,7 @@ fn Register.add(edit self, line: Int, name: Str, list: Str) {
   }
 
   entry = Entry { line, name: read_name(line, name), listed }
-  key = unicode.name_key(entry.name)
+  key = names.key(entry.name)
   if @positions.get(key) is some(earlier) {
     fail Mistake {
       line,
@@ -41,7 +43,7 @@ fn Register.add(edit self, line: Int, name: Str, list: Str) {
 fn Register.look_up(self, entry: Entry) -> List<Size> {
   var found = Set<Size>()
   for name in entry.listed {
-    position = @positions.get(unicode.name_key(name))
+    position = @positions.get(names.key(name))
       else fail Mistake { line: entry.line, message: "there is no {@kind} named \"{name}\"" }
     if not found.add(position) {
       fail Mistake { line: entry.line, message: "\"{name}\" is in this list twice" }
@@ -61,8 +63,8 @@ fn read_words(line: Int, text: Str) -> Text {
 }
 
 fn read_name(line: Int, text: Str) -> Text {
-  name = read_words(line, text)
-  if name.is_empty() { fail Mistake { line, message: "a name is missing" } }
+  name = read_words(line, direction.without_marks(text))
+  if names.is_blank(name) { fail Mistake { line, message: "a name is missing" } }
   if name.has(',') or name.has(':') {
     fail Mistake { line, message: "the name \"{name}\" can't have a comma or a colon" }
   }
@@ -133,7 +135,7 @@ pub fn parse(text: Str) -> School {
     }
   }
 
-  School {
+  school = School {
     title: title else default_title,
     applicants: applicants.entries.map(entry => Applicant {
       name: entry.name,
@@ -144,4 +146,7 @@ pub fn parse(text: Str) -> School {
       Club.listing(entry.name, capacities[at], applicants.look_up(entry))
     }),
   }
+
+  prove every at, club in school.clubs { club.name == clubs.entries[at].name }
+  school
 }

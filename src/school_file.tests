@@ -49,6 +49,20 @@ test "each mistake is reported with its line" {
   expect complaint("club Go, 1 seat: Ada, Ada\napplicant Ada:") == `1: "Ada" is in this list twice`
 }
 
+test "a direction mark is dropped from a name, but other control characters are mistakes" {
+  mark = each("\u{200e}", "\u{200f}", "\u{61c}")
+  school = parse("club {mark}Go, 1 seat:\napplicant A{mark}da {mark} Lee {mark}:")
+  expect school.clubs[0].name == "Go" and school.applicants[0].name == "Ada Lee"
+  expect complaint("title: Spring{mark}") == "1: this line has a control character"
+  control = each("\u{202a}", "\u{202e}", "\u{2066}", "\u{2069}")
+  expect complaint("applicant Ada{control}:") == "1: this line has a control character"
+}
+
+test "accents tell children apart" {
+  school = parse("applicant Zoe:\napplicant Zoë:\napplicant İpek:\napplicant ipek:")
+  expect school.applicants.size == 4
+}
+
 test "a comment or a title doesn't swallow the lines after an odd line break" {
   message = "this line has an odd line break in it, so save the file with LF or CR LF line endings"
   expect complaint("# Spring\rclub Art, 1 seat:\rapplicant Ada: Art\r") == "1: {message}"
