@@ -122,17 +122,66 @@ test "publish saves every picture, and a page that links to them" with scenarios
   })
 }
 
+// These are as they're printed, each with its mark.
+const sara = "سارة\u{200e}"
+const maryam = "مريم\u{200e}"
+const chess = "שחמט\u{200e}"
+
 // Without the left-to-right marks, a browser draws "refuses Sara: Maryam has" with the two names
 // swapped, and puts the 2 of "2nd" before the name.
 test "right-to-left names keep their places in a sentence" with scenarios {
-  (sara, maryam) = ("سارة", "مريم")
-  school = "club Art, 1 seat: {maryam}, {sara}\napplicant {sara}: Art\napplicant {maryam}: Art"
-  scenarios.run(main, autostart: false, files: [("school", school)], () => {
-    expect run_command("animate school").stdout.contains("refuses {sara}\u{200e}: {maryam}")
-    expect run_command("replay school {sara}").stdout.contains("ranks {sara}\u{200e} 2nd")
+  with_school("club Art, 1 seat: مريم, سارة\napplicant سارة: Art\napplicant مريم: Art", () => {
+    expect run_command("animate school").stdout.contains("refuses {sara}: {maryam}")
+    expect run_command("replay school سارة").stdout.contains("ranks {sara} 2nd")
     expect run_command("publish school site") == CommandResult {}
-    expect (read_file("site/index.html") else "").contains("and {sara}\u{200e} 2nd")
-    expect run_command("story school {sara}").stdout.contains("and {sara} 2nd")
+    expect (read_file("site/index.html") else "").contains("and {sara} 2nd")
+    expect run_command("story school سارة").stdout.contains("and {sara} 2nd")
+  })
+}
+
+test "a printed story marks each right-to-left name" with scenarios {
+  school = """
+    club Art, 1 seats: مريم, سارة
+    club Gym, 0 seats:
+    applicant سارة: Art
+    applicant مريم: Gym, Art
+    """
+  expected = """
+    {sara} asks for Art.
+    Round 1: {sara} tries Art (1st choice). It has a free seat, and holds it for {sara}.
+    Round 2: Art has no free seat left for {maryam}, and bumps {sara}. {maryam} takes the seat. Art ranks {maryam} 1st and {sara} 2nd.
+    {sara} has no choices left, and gets no place.
+    Art ends with {maryam}, who is ahead of {sara} there.
+
+    """
+  with_school(school, () => {
+    expect run_command("story school {sara}") == CommandResult { stdout: expected }
+    expect run_command("story school שחמט").stderr
+      == "spots: there is no applicant named \"שחמט\"\n"
+  })
+}
+
+test "a result has one mark after each such name, even if it was pasted with one" with scenarios {
+  school = """
+    club {chess}, 2 seats: {maryam}, سارة
+    applicant Ben: שחמט
+    applicant {sara}: {chess}
+    applicant مريم: שחמט
+    """
+  expected = """
+    Who gets which spot
+    Settled after 1 round.
+
+    {chess} (2 of 2 seats): {maryam} and {sara}
+    Without a place: Ben
+
+    Ben: no place
+    {sara}: {chess}, 1st choice
+    {maryam}: {chess}, 1st choice
+
+    """
+  with_school(school, () => {
+    expect run_command("result school") == CommandResult { stdout: expected }
   })
 }
 
