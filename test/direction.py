@@ -37,6 +37,37 @@ def one_letter_of_each_script():
     return list(dict.fromkeys(unicodedata.normalize("NFC", x.lower()) for x in letters.values()))
 
 
+def spots(*arguments):
+    return subprocess.check_output([os.environ["PROGRAM"], *arguments]).decode()
+
+
+def check_lines(lines, names, where):
+    for line in lines:
+        for run in backward_runs(line):
+            assert any(run in name for name in names), (where, line)
+
+
+def check_printed(school, page):
+    """What's printed is marked as the page is, and its names can be pasted back."""
+    names = [*school.rankings, *school.clubs]
+    result = spots("result", "school")
+    check_lines(result.splitlines(), names, "result")
+    _, by_club, by_applicant = (part.splitlines() for part in result.split("\n\n"))
+    assert set(by_club + by_applicant) <= set(page)
+    copied = [line.split(":")[0] for line in by_applicant]
+    for name, pasted in list(zip(school.rankings, copied))[:20]:
+        story = spots("story", "school", pasted)
+        assert story == spots("story", "school", name) and story.startswith(f"{pasted} asks")
+        check_lines(story.splitlines(), names, "story")
+        assert set(story.splitlines()) <= set(page)
+    copied += [line.rsplit(" (", 1)[0] for line in by_club[:-1]]
+    pasted = dict(zip(names, copied)).get
+    clubs = {pasted(c): Club(seats, map(pasted, listed)) for c, (seats, listed) in school.clubs.items()}
+    rankings = {pasted(name): map(pasted, ranking) for name, ranking in school.rankings.items()}
+    textbook.save(School(clubs, rankings), "pasted")
+    assert spots("result", "pasted") == result
+
+
 def check(seed, names, club_names):
     draw = random.Random(seed)
     clubs = {
@@ -44,15 +75,16 @@ def check(seed, names, club_names):
         for club in club_names
     }
     rankings = {name: draw.sample(club_names, draw.randint(1, 4)) for name in names}
-    textbook.save(School(clubs, rankings), "school")
-    subprocess.check_call([os.environ["PROGRAM"], "publish", "school", f"site{seed}"])
+    school = School(clubs, rankings)
+    textbook.save(school, "school")
+    spots("publish", "school", f"site{seed}")
     for path in sorted(Path(f"site{seed}").iterdir()):
         source = path.read_text(encoding="utf-8")
-        for line in lines_of(source):
-            for run in backward_runs(line):
-                assert any(run in name for name in names + club_names), (path.name, line)
+        check_lines(lines_of(source), names + club_names, path.name)
         if path.name in ("matching.svg", "index.html"):
             assert all(name in html.unescape(source) for name in names), path.name
+        if path.name == "index.html":
+            check_printed(school, lines_of(source))
 
 
 CLUBS = ["שחמט", "كرة القدم", "חוג 2", "3D דפוס", "דרמה (א)", "Art"]
