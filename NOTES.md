@@ -7,8 +7,6 @@
 - **Must the film's last page have the whole outcome?** With some 400 applicants it may end in
   "… and 4 more.", and the first line to go is "Without a place". `result` and index.html have it
   all. We could make the picture taller, or put that line first.
-- **Should printed text mark right-to-left names, as the pictures do?** It doesn't, so that it can be
-  searched and its names pasted back. But a terminal or an e-mail may then swap two such names.
 
 ## Rules that must always hold
 1. No club ever holds more applicants than it has seats.
@@ -46,7 +44,8 @@
   rank. A shirt has room for three digits.
 - In a picture, a name that's too long is squeezed and then cut short. Captions that don't fit beside
   the yard are counted, with bumps and refusals shown first. A replay always has every chapter.
-- In the pictures and the page, a name in a right-to-left script is followed by an invisible mark
-  (U+200E), so that it keeps its place in a sentence.
+- In the pictures, the page, `result` and `story`, a name in a right-to-left script is followed by one
+  invisible mark (U+200E), so that it keeps its place in a sentence. The title and error messages
+  get none.
 - A figure's looks come from its position in the file, and say nothing about the child.
 - If `publish` fails partway, it leaves what it saved. Empty the folder before trying again.

@@ -110,7 +110,8 @@ These are only tested:
   chapter of a replay, and what a viewer that can't animate shows. No test looks at how a browser
   draws them.
 - That names in right-to-left scripts, such as Arabic and Hebrew, keep their places in a sentence in
-  the pictures and the page. test/direction.py checks that by Unicode's rules.
+  the pictures, the page and what's printed. test/direction.py checks that by Unicode's rules, and
+  pastes the printed names back.
 - That a published folder which has its index.html has every picture too, whatever failed.
 
 Indexes and arithmetic that aren't proved safe are checked as the program runs.

@@ -24,11 +24,14 @@ Command is cli.Cli
 // Each case holds the message for the user.
 type Failure = bad_input(Text) | read_failed(Text) | write_failed(Text)
 
+// Every command gets its school here, so none can show a name without its direction mark.
 fn load(file: cli.File) -> School {
   text = io.read_text(file.path()) catch e { fail Failure.read_failed("{e}") }
-  school_file.parse(text) catch mistake {
+  school = school_file.parse(text) catch mistake {
     fail Failure.bad_input("line {mistake.line}: {mistake.message}")
   }
+
+  school.for_display()
 }
 
 fn find_applicant(school: School, name: Str) -> Size {
@@ -70,17 +73,16 @@ fn carry_out(command: Command) {
       print(story.tell(school, matching.run(school), hero).text())
     }
     :animate(file) => {
-      school = load(file).for_browser()
+      school = load(file)
       print(film.overview(school, matching.run(school)))
     }
     :replay(file, name) => {
-      as_written = load(file)
-      hero = find_applicant(as_written, name)
-      school = as_written.for_browser()
+      school = load(file)
+      hero = find_applicant(school, name)
       print(film.replay(school, matching.run(school), hero))
     }
     :publish(file, folder) => {
-      school = load(file).for_browser()
+      school = load(file)
       publish(school, folder.path()) catch e { fail Failure.write_failed("{e}") }
     }
   }

@@ -30,8 +30,8 @@ pub fn School.names_of(self, applicants: [Size]) -> Text {
   words.series(applicants.map(applicant => @applicants[applicant].name))
 }
 
-// The same school, with names that keep their places when a browser draws a sentence.
-pub fn School.for_browser(self) -> School {
+// The same school, with names that keep their places in a sentence, wherever it's shown.
+pub fn School.for_display(self) -> School {
   claim result.applicants.size == @applicants.size and result.clubs.size == @clubs.size
   claim every at, applicant in @applicants {
     result.applicants[at].name == direction.closed(applicant.name)
