@@ -146,6 +146,7 @@ def check_commentary(film, school, rounds):
     unplaced = [name for name in school.rankings if name not in placed]
     lines.append(f"Without a place: {series(unplaced)}")
     check_page(film, 1, "Who gets which spot", [(None, line) for line in lines])
+    assert [note.text for note in film.notes(1)] == lines  # This page may never count them.
 
 
 def check_narration(film, story, rounds, hero):
