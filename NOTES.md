@@ -4,9 +4,6 @@
 - **Must a picture tell long names apart?** They're cut short, so "Alexandria Montgomery-Smith" and
   "Alexandria Montgomery-Jones" have the same tag, and long clubs' signs can lose "(Monday)" and
   "(Tuesday)". The captions have them in full. We could draw wider benches.
-- **Must the film's last page have the whole outcome?** With some 400 applicants it may end in
-  "… and 4 more.", and the first line to go is "Without a place". `result` and index.html have it
-  all. We could make the picture taller, or put that line first.
 
 ## Rules that must always hold
 1. No club ever holds more applicants than it has seats.
@@ -17,6 +14,7 @@
 6. The matching always settles, and the same file always gives the same outcome.
 7. Nobody gets a second place by an invisible difference in their name, and a name that's copied in
    full from any story, result or page finds the same child or club.
+8. The film's last page names every child, with their club or as without a place.
 
 ## Other rules
 - Applicants whom a club doesn't list come last, in sign-up order. An explanation says so whenever
@@ -42,8 +40,10 @@
 - A bench is drawn with at most 24 seats that stay empty. Its sign has the real capacity.
 - The last line of a sign is cut short at a word if it's too long, but a replay's always keeps the
   rank. A shirt has room for three digits.
-- In a picture, a name that's too long is squeezed and then cut short. Captions that don't fit beside
-  the yard are counted, with bumps and refusals shown first. A replay always has every chapter.
+- In a picture, a name that's too long is squeezed and then cut short. A round's captions that don't
+  fit are counted, with bumps and refusals shown first. A replay always has every chapter.
+- Nothing is cut or counted on the film's last page. The picture is made taller if the page needs it,
+  and a word that's too long to squeeze runs on to the next line.
 - In the pictures, the page, `result` and `story`, a name in a right-to-left script is followed by one
   invisible mark (U+200E), so that it keeps its place in a sentence. The title and error messages
   get none.

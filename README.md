@@ -109,6 +109,8 @@ These are only tested:
   the signs, the shirts, the names, the badges, the captions, the header, the last page, each
   chapter of a replay, and what a viewer that can't animate shows. No test looks at how a browser
   draws them.
+- That the film's last page has every club's line and "Without a place" in full, in a picture that's
+  only taller when it has to be. test/last_page.py checks that on drawn schools.
 - That names in right-to-left scripts, such as Arabic and Hebrew, keep their places in a sentence in
   the pictures, the page and what's printed. test/direction.py checks that by Unicode's rules, and
   pastes the printed names back.

@@ -36,6 +36,40 @@ pub fn Style.wrap(self, text: Str, width: Int) -> List<Text> {
   wrapping.at_spaces(text, F64(width), word => @width_of(word))
 }
 
+// Like `wrap`, but a word that `line` would cut short runs on over several lines.
+pub fn Style.wrap_in_full(self, text: Str, width: Int) -> List<Text> {
+  @wrap(text, width).flat_map(line => {
+    if @can_hold(line, width) { [line] } else { @divide(line, width) }
+  })
+}
+
+// Whether `line` would show all of the text.
+fn Style.can_hold(self, text: Str, width: Int) -> Bool { @width_of(text) <= F64(width) / tightest }
+
+fn Style.divide(self, word: Str, width: Int) -> List<Text> {
+  var lines = List<Text>(), line = "", used = 0.0
+  for grapheme in unicode.graphemes(word) {
+    // A grapheme may have any number of characters, so even one can be too wide.
+    pieces: List<Text> = if @can_hold(grapheme, width) {
+      [grapheme]
+    } else {
+      grapheme.char_list().map(char => "{char}")
+    }
+
+    for piece in pieces {
+      if used > 0.0 and used + @width_of(piece) > F64(width) {
+        lines.push(replace(edit line, ""))
+        used = 0.0
+      }
+
+      line += piece
+      used += @width_of(piece)
+    }
+  }
+
+  lines + [line]
+}
+
 pub fn Style.shorten(self, text: Str, width: F64) -> Text {
   if @width_of(text) <= width { return text }
   var kept = "", used = @width_of("…")
@@ -65,4 +99,9 @@ test "a long line is squeezed, and a very long one is cut short" {
   expect style.line("aaaaaaaaaa", 0, 0, 50).text().ends_with("Glyphs'>aaaaaaaaaa</text>")
   expect style.line("a".repeat(99), 0, 0, 50).text().ends_with("Glyphs'>aaaaaaaaaa…</text>")
   expect style.wrap("aaaa aaaa aaaa", 50) == ["aaaa aaaa", "aaaa"]
+}
+
+test "wrapping in full only divides a word that would be cut short" {
+  lines = Style { size: 10 }.wrap_in_full("a aaaaaaaaaaa {"b".repeat(18)} a", 50)
+  expect lines == ["a", "aaaaaaaaaaa", "bbbbbbbb", "bbbbbbbb", "bb", "a"]
 }

@@ -32,6 +32,12 @@ fn Note.new(badge: Badge?, text: Str, is_bold: Bool = false) -> Note {
   Note { badge, lines, is_bold }
 }
 
+// A note in which no word is cut short, however long it is.
+fn Note.in_full(text: Str) -> Note {
+  lines = Style { size: 14 }.wrap_in_full(text, width - 2 * margin)
+  Note { badge: none, lines, is_bold: false }
+}
+
 fn Note.height(self) -> Int { @lines.size * line_height + gap }
 
 fn Note.draw(self, top: Int) -> Html {
@@ -105,7 +111,12 @@ fn round_page(school: School, timeline: Timeline, beat: Beat, height: Int) -> Ht
 pub fn commentary(school: School, run: Run, dance: Choreography, timeline: Timeline) -> Panel {
   proved require promises.is_true_run(school, run)
 
-  height = max(dance.yard.height, 300)
+  var outcome =
+    List.filled_by(school.clubs.size, club => Note.in_full(summary.club_line(school, run, club)))
+  outcome.push(Note.in_full(summary.unplaced_line(school, run)))
+
+  // A round's captions may be counted, but the panel grows to hold all of the outcome.
+  height = max(max(dance.yard.height, 300), notes_top + outcome.sum(note => note.height()))
   rules = [
     Note(none, "Everyone without a seat tries their best remaining choice."),
     Note(none, "Each club holds its best applicants so far, and releases the others."),
@@ -116,9 +127,6 @@ pub fn commentary(school: School, run: Run, dance: Choreography, timeline: Timel
     timeline.between(0, opening, "{heading("How it works")}{page(rules, height)}"),
   ]
   for beat in dance.beats { pieces.push(round_page(school, timeline, beat, height)) }
-  var outcome =
-    List.filled_by(school.clubs.size, club => Note(none, summary.club_line(school, run, club)))
-  outcome.push(Note(none, summary.unplaced_line(school, run)))
   pieces.push(
     timeline.between(
       dance.finale,
