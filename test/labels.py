@@ -1,15 +1,65 @@
 #!/usr/bin/env python3
 """Checks that a family can tell their own bench and child in every picture of a school."""
 import os
+import random
+import re
 import subprocess
 import sys
 import tempfile
+import unicodedata
 from pathlib import Path
 
 sys.dont_write_bytecode = True  # The helpers are in the project's own folder.
 import textbook
 from player import Film
 from textbook import Club, School
+
+INVISIBLE = dict.fromkeys([0x200B, 0x200E])
+TAG_ROOM = 60
+EMS = {"ijlftI .,:'": 0.28, "r()-": 0.34, "mwMW@%…": 0.92, "\u200b\u200e": 0, "龙虎": 1.1}
+
+
+def ems(char):
+    plain = 0.72 if "A" <= char <= "Z" else 0.56 if char.isascii() else 0.66
+    return next((each for chars, each in EMS.items() if char in chars), plain)
+
+
+def width(text, size):
+    """The program's estimate for bold Arial, which it may squeeze to three quarters."""
+    return sum(map(ems, text)) * size * 1.08
+
+
+def cut(text, size, room):
+    if width(text, size) <= room / 0.75:
+        return text
+    starts = (f"{text[:end]}…" for end in reversed(range(len(text))))
+    return next(start for start in starts if width(start, size) <= room / 0.75)
+
+
+def plain_tag(name):
+    words = name.split(" ")
+    fitting = [n for n in range(2, len(words) + 1) if width(" ".join(words[:n]), 12) <= TAG_ROOM]
+    first = max(fitting, default=1)
+    lines = [" ".join(words[:first]), " ".join(words[first:])]
+    return [cut(line, 12, TAG_ROOM) for line in lines if line]
+
+
+def look(lines):
+    """All that a reader can go by."""
+    words = unicodedata.normalize("NFC", " ".join(lines).translate(INVISIBLE)).lower().split()
+    return " ".join(words).replace(" …", "…")
+
+
+def drawn_line(line, room):
+    """Returns the line's text, which stays within its room and isn't squeezed past reading."""
+    natural = width(line.text, int(line.get("font-size")))
+    assert natural * 0.75 <= float(line.get("textLength", natural)) <= room, line.text
+    return line.text
+
+
+def sign_room(plot):
+    note = plot.findall("text")[1].text
+    return int(plot.find("rect").get("width")) - 28 - -(-sum(map(ems, note)) * 12 // 1)
 
 
 def published_labels(school):
@@ -25,12 +75,78 @@ def published_labels(school):
     for path, clubs in pictures:
         film = Film(path.read_bytes())
         for club, plot in zip(clubs, film.clubs):
-            lines = [plot.find("text").text]
+            lines = [drawn_line(plot.find("text"), sign_room(plot))]
             assert signs.setdefault(club, lines) == lines, (signs[club], lines)
         for name, mover in film.figures.items():
-            lines = [line.text for line in mover.iterfind("g/text[@font-size='12']")]
+            lines = [drawn_line(each, TAG_ROOM) for each in mover.iterfind("g/text[@font-size='12']")]
+            assert len(lines) <= 2, lines
             assert tags.setdefault(name.rstrip("\u200e"), lines) == lines, name
     return signs, tags
+
+
+def check_labels(labels, plain, is_clear):
+    """Returns the labels that aren't simply the name cut short."""
+    assert len({look(lines) for lines in labels.values()}) == len(labels), labels
+    changed = {}
+    for at, (name, lines) in enumerate(labels.items()):
+        if lines == plain(name):
+            assert is_clear(name) or "…" not in look(lines) or "…" in name, lines
+            continue
+        assert not is_clear(name), (name, lines)
+        changed[name] = text = look(lines)
+        # It has nothing but pieces of its own name, in order, and perhaps its own position.
+        pieces = re.sub(f",? #{at + 1}$", "", text).split("…")
+        pattern = ".+".join(re.escape(piece.strip()) for piece in pieces)
+        assert re.fullmatch(pattern, look([name])), (name, lines)
+    return changed
+
+
+def marked(name):
+    return name + "\u200e" * any(unicodedata.bidirectional(char) in ("R", "AL") for char in name)
+
+
+def check_school(school):
+    signs, tags = published_labels(school)
+    film = Film(subprocess.check_output([os.environ["PROGRAM"], "animate", "school"]))
+    rooms = dict(zip(school.clubs, map(sign_room, film.clubs)))
+
+    def plain_sign(club, room=0):
+        return [cut(marked(club), 17, max(rooms[club], room))]
+
+    def is_clear_sign(club):
+        return all(
+            look(plain_sign(club)) != look(plain_sign(other))
+            and look(plain_sign(club, rooms[other])) != look(plain_sign(other, rooms[club]))
+            for other in signs
+            if other != club
+        )
+
+    looks = [look(plain_tag(marked(name))) for name in tags]
+    return check_labels(signs, plain_sign, is_clear_sign) | check_labels(
+        tags,
+        lambda name: plain_tag(marked(name)),
+        lambda name: looks.count(look(plain_tag(marked(name)))) == 1,
+    )
+
+
+def school_of(draw, club_names, names):
+    """Some clubs are large, so that a replay's signs may be narrower than the film's."""
+    seats = draw.choice([[1], [1, 2], [0, 1, 5], [1, 2, 12], [1, 10**16]])
+    clubs = {club: Club(draw.choice(seats), []) for club in club_names}
+    return School(clubs, {name: draw.sample(club_names, draw.randint(1, 2)) for name in names})
+
+
+def drawn_names(draw, count):
+    """Each name has one of two choices at each place, so many of them are nearly the same."""
+    pairs = [
+        ("Fernandez", "Ferreira"), ("Fernandez", "fernan\u200bdez"), ("Montgomery-", "Montgomery "),
+        ("Garcia", "Garcia Lopez"), ("(Monday)", "(Tuesday)"), ("", "Jr"), ("1", "2"), ("#2", "…"),
+        ("W" * 30 + "a", "W" * 30 + "b"), ("龙" * 20, "龙" * 19 + "虎"), ("الهاشمي", "إبراهيم"),
+    ]
+    places = [pair[: draw.choice([1, 2, 2])] for pair in draw.choices(pairs, k=draw.randint(2, 9))]
+    start = draw.choice(["Isabella ", "Creative Writing and Drama ", "عبد الرحمن محمد ", "A"])
+    names = [" ".join((start + " ".join(map(draw.choice, places))).split()) for _ in range(count)]
+    return list({look([name]): name for name in names + ["Ada"]}.values())
 
 
 FOOTBALL = ["Junior Football (Monday)", "Junior Football (Tuesday)"]
@@ -51,3 +167,21 @@ assert "Monday" in signs[DRAMA[0]][0] and "Tuesday" in signs[DRAMA[1]][0], signs
 for tag, word in zip(tags.values(), ["Smith", "Jones", "Garcia", "Lopez"]):
     assert word in tag[-1], tag
 assert list(tags.values())[4:] == [["Muhammad", "Abdullah K…"], ["Muhammad", "Abdullah S…"]]
+
+changed = []
+for seed in range(150):
+    draw = random.Random(seed)
+    changed += check_school(school_of(draw, drawn_names(draw, 6), drawn_names(draw, 12))).values()
+numbered = [label for label in changed if re.search(r" #\d+$", label)]
+assert 0 < len(numbered) < len(changed) / 2
+
+# Where one word tells two long names apart, both labels show it, and need no number.
+WORDS = ["Garcia", "Lopez", "Rodriguez", "Montgomery", "(Monday)", "II", "7", "مريم"]
+for seed in range(40):
+    draw = random.Random(seed)
+    start = "Creative Writing and Drama and Dance" + draw.choice([" ", "-", " de la "])
+    end = draw.choice(["", " Jr", " de la Torre y Mendoza"])
+    words = {start + word + end: word for word in draw.sample(WORDS, draw.randint(2, 5))}
+    for labels in published_labels(school_of(draw, list(words), list(words))):
+        for name, [*_, last] in labels.items():
+            assert words[name] in " ".join(labels[name]) and "#" not in last, labels[name]
