@@ -2,9 +2,10 @@
 import markup
 import ./choreography { Figure }
 import ./direction
+import ./labeling { Label, Space }
 import ./lettering { Style }
 import ./timeline { Timeline }
-import ./yard { Plot, Yard, aisle_width, cell_width }
+import ./yard { Plot, Yard, aisle_width, cell_width, min_per_row }
 
 pub const parts: Html = embed "parts.html"
 pub const grass = "#bfe0a0"
@@ -28,6 +29,39 @@ const hair_styles = 4
 
 // The words on a club's sign. A long `detail` is cut short, but its `ending` is always shown.
 pub data Sign { name: Text, note: Text, detail: Text, ending: Text = "" }
+
+const max_sign_cells = 6
+const note_style = Style { size: 12, color: "#fff", anchor: :end }
+
+fn sign_width(plot_cells: Int) -> Int { min(plot_cells, max_sign_cells) * cell_width }
+
+fn note_width(plot_cells: Int, note: Str) -> Int {
+  note_style.width_of(note).ceil().to_int_clamped(0, sign_width(plot_cells) / 2)
+}
+
+// A club's name has what its note leaves of the sign's first line.
+pub fn sign_space(plot_cells: Int, note: Str) -> Space {
+  Space {
+    style: Style { size: 17, color: "#fff", is_bold: true },
+    width: sign_width(plot_cells) - 28 - note_width(plot_cells, note),
+  }
+}
+
+// The narrowest plot whose sign shows all of this name.
+pub fn cells_for_sign(name: Str, note: Str) -> Int {
+  for cells in min_per_row..=max_sign_cells {
+    if sign_space(cells, note).holds(name) { return cells }
+  }
+
+  panic("a club's label fits the film's sign")
+}
+
+// An applicant's name takes one line or two below the feet.
+pub const tag_space = Space {
+  style: Style { size: 12, is_bold: true, anchor: :middle },
+  width: cell_width - 4,
+  has_two_lines: true,
+}
 
 pub fn ground(yard: Yard, lawn_label: Str) -> Html {
   var pieces = List<Html>()
@@ -66,17 +100,16 @@ pub fn ground(yard: Yard, lawn_label: Str) -> Html {
 
 pub fn club(yard: Yard, plot: Plot, number: Size, sign: Sign) -> Html {
   color = club_colors[number % club_colors.size]
-  width = min(yard.plot_width(), 6 * cell_width)
+  width = sign_width(yard.per_row)
   left = yard.middle(plot) - width / 2
-  note_style = Style { size: 12, color: "#fff", anchor: :end }
-  note_width = note_style.width_of(sign.note).ceil().to_int_clamped(0, width / 2)
-  name = Style { size: 17, color: "#fff", is_bold: true }.line(
-    sign.name,
-    left + 10,
-    plot.top + 31,
-    width - 28 - note_width,
+  space = sign_space(yard.per_row, sign.note)
+  name = space.style.line(sign.name, left + 10, plot.top + 31, space.width)
+  note = note_style.line(
+    sign.note,
+    left + width - 10,
+    plot.top + 30,
+    note_width(yard.per_row, sign.note),
   )
-  note = note_style.line(sign.note, left + width - 10, plot.top + 30, note_width)
   detail_style = Style { size: 11, color: "#fff" }
   words = detail_style.wrap(sign.detail, width - 36)
   brief = if words.size == 1 { words[0] } else { direction.closed("{words[0]} …") }
@@ -89,14 +122,10 @@ pub fn club(yard: Yard, plot: Plot, number: Size, sign: Sign) -> Html {
   "<g class='club' color='{color}'><rect x='{left}' y='{plot.top + 12}' width='{width}' height='44' rx='8' fill='{color}'/>{name}{note}{detail}{seats}</g>\n"
 }
 
-// A name takes one line or two below the feet.
-fn name_tag(name: Str) -> Html {
-  style = Style { size: 12, is_bold: true, anchor: :middle }
-  width = cell_width - 4
-  lines = style.wrap(name, width)
-  first = style.line(lines[0], 0, 14, width)
-  if lines.size == 1 { return first }
-  "{first}{style.line(lines[1..].join(" "), 0, 26, width)}"
+fn name_tag(label: Label) -> Html {
+  Html.join(List.filled_by(label.size, at => {
+    tag_space.style.line(label[at], 0, 14 + 12 * at, tag_space.width)
+  }))
 }
 
 // An applicant looks the same in every film of a run. The shirt shows which choice they're on.
@@ -104,6 +133,7 @@ pub fn figure(
   timeline: Timeline,
   applicant: Size,
   name: Str,
+  tag: Label,
   moves: Figure,
   is_hero: Bool,
 ) -> Html {
@@ -118,7 +148,7 @@ pub fn figure(
     <rect x='-10' y='-33' width='20' height='21' rx='6' fill='{shirts[applicant % shirts.size]}'/>
     <circle cy='-44' r='11' fill='{skin}'/>
     <use href='#hair-{applicant % hair_styles}' fill='{hair_colors[applicant % hair_colors.size]}'/>
-    <g fill='none' stroke-linecap='round'>{pose}</g>{number}{name_tag(name)}</g>
+    <g fill='none' stroke-linecap='round'>{pose}</g>{number}{name_tag(tag)}</g>
     """
   "{timeline.along(moves.path, body)}\n"
 }

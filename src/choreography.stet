@@ -15,7 +15,12 @@ const closing_time = 9000
 const most_empty_seats = 24
 
 // What a film shows. Residents start on the lawn, and anyone else comes in by the gate.
-pub data Scene { clubs: List<Size>, events: List<Event>, residents: List<Size> }
+pub data Scene {
+  clubs: List<Size>,
+  events: List<Event>,
+  residents: List<Size>,
+  sign_cells: Int = yard.min_per_row,  // how wide a plot has to be for the names on the signs
+}
 
 pub type Pose = standing | walking | cheering | sitting | refused | bumped | left_out
 
@@ -89,7 +94,7 @@ pub fn arrange(
   dance
 }
 
-fn set_stage(school: School, run: Run, scene: Scene) -> Choreography {
+pub fn plan_yard(school: School, run: Run, scene: Scene) -> Yard {
   var crowds = List.filled(school.clubs.size, 0)
   for arrivals in scene.events.chunks_by(event => (event.round, event.club)) {
     crowds[arrivals[0].club] = max(crowds[arrivals[0].club], arrivals.size)
@@ -100,12 +105,11 @@ fn set_stage(school: School, run: Run, scene: Scene) -> Choreography {
     standing: crowds[club],
   })
 
-  var dance = Choreography {
-    yard: yard.plan(needs, scene.residents.size),
-    plots: Map(),
-    figures: Map(),
-  }
+  yard.plan(needs, scene.residents.size, scene.sign_cells)
+}
 
+fn set_stage(school: School, run: Run, scene: Scene) -> Choreography {
+  var dance = Choreography { yard: plan_yard(school, run, scene), plots: Map(), figures: Map() }
   for at, club in scene.clubs { dance.plots[club] = dance.yard.plots[at] }
   for at, resident in scene.residents {
     dance.figures[resident] = Figure.new(dance.yard.lawn_spot(at))

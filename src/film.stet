@@ -2,11 +2,12 @@
 import markup
 import ./art { Sign }
 import ./choreography { Choreography, Key }
+import ./labeling { Label }
 import ./lettering { Style }
 import ./matching { Run }
 import ./panel { Panel }
 import ./promises
-import ./school { School }
+import ./school { Club, School }
 import ./story
 import ./summary
 import ./timeline { Timeline }
@@ -16,42 +17,76 @@ import ./yard { Point }
 const header_height = 64
 const footer_height = 36
 
+// What each club and each applicant is called, in the film and in every replay.
+pub data Labels { signs: List<Text>, tags: List<Label> }
+
+// The signs are lettered for the film's yard, and a replay's is widened if they need it.
+pub fn labels_of(school: School, run: Run) -> Labels {
+  plot_cells = choreography.plan_yard(school, run, choreography.whole_school(school, run)).per_row
+  Labels {
+    signs: school.clubs.map(club => art.sign_space(plot_cells, seats_note(club)).cut(club.name)[0]),
+    tags: school.applicants.map(applicant => art.tag_space.cut(applicant.name)),
+  }
+}
+
+fn seats_note(club: Club) -> Text { club.capacity.with_noun("seat", "seats") }
+
 // Everyone in the school, round by round.
-pub fn overview(school: School, run: Run) -> Text {
+pub fn overview(school: School, run: Run, labels: Labels) -> Text {
   proved require promises.is_true_run(school, run)
 
   scene = choreography.whole_school(school, run)
   dance = choreography.arrange(school, run, scene, events => 1500 + 500 * min(events.size, 8))
   lawn_label = "Everyone starts on the lawn, and comes back if they run out of choices."
-  scenery = draw_yard(school, dance, none, lawn_label, club => overview_sign(school, club))
+  scenery = draw_yard(
+    school,
+    labels.tags,
+    dance,
+    none,
+    lawn_label,
+    club => overview_sign(school, labels, club),
+  )
   frame(school.title, run, dance, scenery, panel.commentary(school, run, dance, timeline_of(dance)))
 }
 
-fn overview_sign(school: School, club: Size) -> Sign {
+fn overview_sign(school: School, labels: Labels, club: Size) -> Sign {
   listed = school.clubs[club].priorities.keys().map(applicant => school.applicants[applicant].name)
   Sign {
-    name: school.clubs[club].name,
-    note: school.clubs[club].capacity.with_noun("seat", "seats"),
+    name: labels.signs[club],
+    note: seats_note(school.clubs[club]),
     detail: "Priority: {if listed.is_empty() { "sign-up order" } else { listed.join(", ") }}",
   }
 }
 
 // One applicant's story, at the clubs that they tried.
-pub fn replay(school: School, run: Run, hero: Size) -> Text {
+pub fn replay(school: School, run: Run, labels: Labels, hero: Size) -> Text {
   proved require promises.is_true_run(school, run)
 
   name = school.applicants[hero].name
-  dance = choreography.arrange(school, run, choreography.around(run, hero), events => {
+  var scene = choreography.around(run, hero)
+  for club in scene.clubs {
+    cells = art.cells_for_sign(labels.signs[club], seats_note(school.clubs[club]))
+    scene.sign_cells = max(scene.sign_cells, cells)
+  }
+
+  dance = choreography.arrange(school, run, scene, events => {
     if events.any(event => event.involves(hero)) { 5000 } else { 500 }
   })
 
   lawn_label = "This shows the clubs that {name} tried, and everyone who sat there."
-  scenery = draw_yard(school, dance, hero, lawn_label, club => replay_sign(school, club, hero))
+  scenery = draw_yard(
+    school,
+    labels.tags,
+    dance,
+    hero,
+    lawn_label,
+    club => replay_sign(school, labels, club, hero),
+  )
   side = panel.narration(story.tell(school, run, hero), hero, dance, timeline_of(dance))
   frame("{name}'s story · {school.title}", run, dance, scenery, side)
 }
 
-fn replay_sign(school: School, club: Size, hero: Size) -> Sign {
+fn replay_sign(school: School, labels: Labels, club: Size, hero: Size) -> Sign {
   applicant = school.applicants[hero]
   choice = applicant.choices.find(club) else panic("an applicant only tries their own choices")
   (verb, ending): (Str, Text) = match school.clubs[club].priorities.get(hero) {
@@ -60,13 +95,14 @@ fn replay_sign(school: School, club: Size, hero: Size) -> Sign {
   }
 
   detail = "{words.ordinal(choice)} choice, which {verb} {applicant.name}"
-  Sign { ..overview_sign(school, club), detail, ending }
+  Sign { ..overview_sign(school, labels, club), detail, ending }
 }
 
 fn timeline_of(dance: Choreography) -> Timeline { Timeline { duration: dance.duration() } }
 
 fn draw_yard(
   school: School,
+  tags: [Label],
   dance: Choreography,
   hero: Size?,
   lawn_label: Str,
@@ -78,6 +114,7 @@ fn draw_yard(
       timeline_of(dance),
       applicant,
       school.applicants[applicant].name,
+      tags[applicant],
       moves,
       applicant == hero,
     )

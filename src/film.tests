@@ -3,7 +3,8 @@ import ./school_file
 
 fn replay_of(name: Str) -> Text {
   school = school_file.parse("club Art, 1 seat: Ben, {name}\napplicant {name}: Art\napplicant Ben:")
-  replay(school, matching.run(school), 0)
+  run = matching.run(school)
+  replay(school, run, labels_of(school, run), 0)
 }
 
 test "a replay's sign keeps the rank, however long the name is" {
@@ -11,4 +12,20 @@ test "a replay's sign keeps the rank, however long the name is" {
   expect replay_of("Maria Fernanda Lopez")
     .contains(">1st choice, which ranks Maria Fernanda … 2nd<")
   expect replay_of("W".repeat(300)).contains(">1st choice, which ranks … 2nd<")
+}
+
+// Choir makes every sign of the film wide, but Ada's replay doesn't have Choir.
+test "a replay's sign is widened only if it needs that to show the film's label" {
+  (club, width) = each(
+    ("Art", 256),
+    ("Junior Football on Mondays only", 320),
+    ("Creative Writing and Drama for Years 7 and 8", 384),
+  )
+  school = school_file.parse("club Choir, 9 seats:\nclub {club}, 1 seat:\napplicant Ada: {club}")
+  run = matching.run(school)
+  labels = labels_of(school, run)
+  sign = ">{labels.signs[1]}</text>"
+  expect overview(school, run, labels).contains(sign)
+  picture = replay(school, run, labels, 0)
+  expect picture.contains(sign) and picture.contains("width='{width}' height='44'")
 }

@@ -82,9 +82,12 @@ pub fn Style.shorten(self, text: Str, width: F64) -> Text {
   kept + "…"
 }
 
+// What `line` shows of the text.
+pub fn Style.cut(self, text: Str, width: Int) -> Text { @shorten(text, F64(width) / tightest) }
+
 // Draws one line that's no wider than `width`, with its baseline at y.
 pub fn Style.line(self, text: Str, x: Int, y: Int, width: Int) -> Html {
-  shown = @shorten(text, F64(width) / tightest)
+  shown = @cut(text, width)
   weight = if @is_bold { 700 } else { 400 }
   if @width_of(shown) <= F64(width) {
     return "<text x='{x}' y='{y}' font-size='{@size}' font-weight='{weight}' fill='{@color}' text-anchor='{@anchor.name}'>{shown}</text>"

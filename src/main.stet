@@ -49,12 +49,16 @@ fn print(text: Str) {
 // The folder has to be empty, or a replay from another run could pass for one of this run's.
 fn publish(school: School, folder: Path) {
   run = matching.run(school)
+  labels = film.labels_of(school, run)
   io.make_folders(folder)
   _lock = io.lock("{folder}/")
   if not io.list_names(folder).is_empty() { fail io.error(folder, :not_empty) }
-  io.save("{folder}/{site.overview_name}", film.overview(school, run))
+  io.save("{folder}/{site.overview_name}", film.overview(school, run, labels))
   for applicant in 0..school.applicants.size {
-    io.save("{folder}/{site.replay_name(school, applicant)}", film.replay(school, run, applicant))
+    io.save(
+      "{folder}/{site.replay_name(school, applicant)}",
+      film.replay(school, run, labels, applicant),
+    )
   }
 
   // This comes last, so a folder that has the page has everything that it links to.
@@ -74,12 +78,14 @@ fn carry_out(command: Command) {
     }
     :animate(file) => {
       school = load(file)
-      print(film.overview(school, matching.run(school)))
+      run = matching.run(school)
+      print(film.overview(school, run, film.labels_of(school, run)))
     }
     :replay(file, name) => {
       school = load(file)
       hero = find_applicant(school, name)
-      print(film.replay(school, matching.run(school), hero))
+      run = matching.run(school)
+      print(film.replay(school, run, film.labels_of(school, run), hero))
     }
     :publish(file, folder) => {
       school = load(file)

@@ -9,6 +9,7 @@ pub const aisle_width = 40
 pub const sign_height = 62
 const lawn_sign_height = 30
 const min_width = 600
+pub const min_per_row = 4
 
 pub data Point { x: Int, y: Int }
 
@@ -27,9 +28,10 @@ pub data Yard {
   lawn_spots: Int,
 }
 
-pub fn plan(needs: [Needs], lawn_spots: Int) -> Yard {
+// Each plot is at least `sign_cells` across.
+pub fn plan(needs: [Needs], lawn_spots: Int, sign_cells: Int = min_per_row) -> Yard {
   most = needs.map(need => max(need.seats, need.standing)).max() else 0
-  per_row = most.clamp(4, max(6, (3 * most).isqrt()))
+  per_row = max(most.clamp(min_per_row, max(6, (3 * most).isqrt())), sign_cells)
   columns = max(needs.size - 1, 0).isqrt() + 1
   pitch = per_row * cell_width + aisle_width
   grid_width = columns * pitch + aisle_width
