@@ -1,9 +1,12 @@
 # Notes
 
 ## Open questions about the spec
-- **Must a picture tell long names apart?** They're cut short, so "Alexandria Montgomery-Smith" and
-  "Alexandria Montgomery-Jones" have the same tag, and long clubs' signs can lose "(Monday)" and
-  "(Tuesday)". The captions have them in full. We could draw wider benches.
+- **Which labels are "already distinct"?** A sign has less room beside "12 seats" than beside
+  "1 seat", so two clubs could read "…and Drama…" and "…and Dram…". Those don't say which is which, so
+  we count two signs as alike if even the wider one would cut both names in the same way. We also
+  count labels as alike if they differ only as two spellings of one name may, or by a space before "…".
+- **What if a sign was cut shorter in a replay than in the film?** It can't both stay as it was and
+  be the same in every picture. We keep the film's label, and widen that replay's yard to hold it.
 
 ## Rules that must always hold
 1. No club ever holds more applicants than it has seats.
@@ -15,6 +18,7 @@
 7. Nobody gets a second place by an invisible difference in their name, and a name that's copied in
    full from any story, result or page finds the same child or club.
 8. The film's last page names every child, with their club or as without a place.
+9. No two children, and no two clubs, are labeled alike in a school's pictures.
 
 ## Other rules
 - Applicants whom a club doesn't list come last, in sign-up order. An explanation says so whenever
@@ -42,6 +46,9 @@
   rank. A shirt has room for three digits.
 - In a picture, a name that's too long is squeezed and then cut short. A round's captions that don't
   fit are counted, with bumps and refusals shown first. A replay always has every chapter.
+- A sign or a tag that would be like another keeps each word at which its name first differs from
+  such a name, or the letters around the difference if the word is too long, and then as much of
+  its start as fits. If another name looks just like a numbered label, the number gets a colon before it.
 - Nothing is cut or counted on the film's last page. The picture is made taller if the page needs it,
   and a word that's too long to squeeze runs on to the next line.
 - In the pictures, the page, `result` and `story`, a name in a right-to-left script is followed by one

@@ -19,6 +19,11 @@ whoever took the seat.
 Open the pictures in a browser. They need no script, and they repeat. A viewer that can't animate
 shows the outcome. `publish` needs a folder that's new or empty, so that two runs are never mixed.
 
+A long name is cut short on its sign or tag, in the same way in the film and in every replay. No two
+clubs and no two children get the same label. Where cutting would make them alike, each keeps what
+tells it apart, as in "Creative Writing… (Tuesday)". If that can't fit, the label ends with its
+position among the file's clubs or applicants, so "#12" on a tag is the 12th `applicant` line.
+
 A story reads like this:
 
     Round 5: Chess has no free seat left for Elena, and bumps Mateo, the lowest of those it held. Elena takes the seat. Chess ranks Elena 2nd and Mateo 4th.
@@ -109,8 +114,11 @@ These are only tested:
   the signs, the shirts, the names, the badges, the captions, the header, the last page, each
   chapter of a replay, and what a viewer that can't animate shows. No test looks at how a browser
   draws them.
+- That a label is the same in every picture, fits its room and shows what tells it apart.
+  test/labels.py checks that on generated schools, with the program's own estimates of Arial's widths.
+  That no two labels are alike is also checked on every run that has to change one.
 - That the film's last page has every club's line and "Without a place" in full, in a picture that's
-  only taller when it has to be. test/last_page.py checks that on drawn schools.
+  only taller when it has to be. test/last_page.py checks that on generated schools.
 - That names in right-to-left scripts, such as Arabic and Hebrew, keep their places in a sentence in
   the pictures, the page and what's printed. test/direction.py checks that by Unicode's rules, and
   pastes the printed names back.

@@ -6,7 +6,7 @@ import ./names
 pub type Letters = List<Text>
 
 // How many letters to keep on each side of a difference, if its whole word doesn't fit.
-const reaches: List<Int> = [4, 2, 1, 0]
+const reaches: List<Int> = [4, 2, 1]
 
 pub fn letters_of(name: Str) -> Letters {
   var letters = List<Text>()

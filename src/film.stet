@@ -23,10 +23,16 @@ pub data Labels { signs: List<Text>, tags: List<Label> }
 // The signs are lettered for the film's yard, and a replay's is widened if they need it.
 pub fn labels_of(school: School, run: Run) -> Labels {
   plot_cells = choreography.plan_yard(school, run, choreography.whole_school(school, run)).per_row
-  Labels {
-    signs: school.clubs.map(club => art.sign_space(plot_cells, seats_note(club)).cut(club.name)[0]),
-    tags: school.applicants.map(applicant => art.tag_space.cut(applicant.name)),
-  }
+  notes = school.clubs.map(seats_note)
+  signs = labeling.distinct(
+    school.clubs.map(club => club.name),
+    notes.map(note => art.sign_space(plot_cells, note)),
+  )
+  tags = labeling.distinct(
+    school.applicants.map(applicant => applicant.name),
+    List.filled(school.applicants.size, art.tag_space),
+  )
+  Labels { signs: signs.map(lines => lines[0]), tags }
 }
 
 fn seats_note(club: Club) -> Text { club.capacity.with_noun("seat", "seats") }

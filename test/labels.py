@@ -7,6 +7,7 @@ import subprocess
 import sys
 import tempfile
 import unicodedata
+from functools import cache
 from pathlib import Path
 
 sys.dont_write_bytecode = True  # The helpers are in the project's own folder.
@@ -19,6 +20,7 @@ TAG_ROOM = 60
 EMS = {"ijlftI .,:'": 0.28, "r()-": 0.34, "mwMW@%…": 0.92, "\u200b\u200e": 0, "龙虎": 1.1}
 
 
+@cache
 def ems(char):
     plain = 0.72 if "A" <= char <= "Z" else 0.56 if char.isascii() else 0.66
     return next((each for chars, each in EMS.items() if char in chars), plain)
@@ -29,6 +31,7 @@ def width(text, size):
     return sum(map(ems, text)) * size * 1.08
 
 
+@cache
 def cut(text, size, room):
     if width(text, size) <= room / 0.75:
         return text
@@ -36,8 +39,12 @@ def cut(text, size, room):
     return next(start for start in starts if width(start, size) <= room / 0.75)
 
 
+def marked(name):
+    return name + "\u200e" * any(unicodedata.bidirectional(char) in ("R", "AL") for char in name)
+
+
 def plain_tag(name):
-    words = name.split(" ")
+    words = marked(name).split(" ")
     fitting = [n for n in range(2, len(words) + 1) if width(" ".join(words[:n]), 12) <= TAG_ROOM]
     first = max(fitting, default=1)
     lines = [" ".join(words[:first]), " ".join(words[first:])]
@@ -84,25 +91,22 @@ def published_labels(school):
     return signs, tags
 
 
-def check_labels(labels, plain, is_clear):
+def check_labels(labels, plain, are_alike):
     """Returns the labels that aren't simply the name cut short."""
     assert len({look(lines) for lines in labels.values()}) == len(labels), labels
     changed = {}
     for at, (name, lines) in enumerate(labels.items()):
+        rivals = [other for other in labels if other != name and are_alike(name, other)]
         if lines == plain(name):
-            assert is_clear(name) or "…" not in look(lines) or "…" in name, lines
+            assert all(labels[other] != plain(other) for other in rivals), lines
             continue
-        assert not is_clear(name), (name, lines)
+        assert rivals, (name, lines)
         changed[name] = text = look(lines)
         # It has nothing but pieces of its own name, in order, and perhaps its own position.
-        pieces = re.sub(f",? #{at + 1}$", "", text).split("…")
+        pieces = re.sub(f"( :)? #{at + 1}$", "", text).split("…")
         pattern = ".+".join(re.escape(piece.strip()) for piece in pieces)
         assert re.fullmatch(pattern, look([name])), (name, lines)
     return changed
-
-
-def marked(name):
-    return name + "\u200e" * any(unicodedata.bidirectional(char) in ("R", "AL") for char in name)
 
 
 def check_school(school):
@@ -113,20 +117,14 @@ def check_school(school):
     def plain_sign(club, room=0):
         return [cut(marked(club), 17, max(rooms[club], room))]
 
-    def is_clear_sign(club):
-        return all(
-            look(plain_sign(club)) != look(plain_sign(other))
-            and look(plain_sign(club, rooms[other])) != look(plain_sign(other, rooms[club]))
-            for other in signs
-            if other != club
-        )
+    def signs_alike(one, other):
+        wider = max(rooms[one], rooms[other])
+        return any(look(plain_sign(one, room)) == look(plain_sign(other, room)) for room in (0, wider))
 
-    looks = [look(plain_tag(marked(name))) for name in tags]
-    return check_labels(signs, plain_sign, is_clear_sign) | check_labels(
-        tags,
-        lambda name: plain_tag(marked(name)),
-        lambda name: looks.count(look(plain_tag(marked(name)))) == 1,
-    )
+    def tags_alike(one, other):
+        return look(plain_tag(one)) == look(plain_tag(other))
+
+    return check_labels(signs, plain_sign, signs_alike) | check_labels(tags, plain_tag, tags_alike)
 
 
 def school_of(draw, club_names, names):
@@ -175,13 +173,16 @@ for seed in range(150):
 numbered = [label for label in changed if re.search(r" #\d+$", label)]
 assert 0 < len(numbered) < len(changed) / 2
 
-# Where one word tells two long names apart, both labels show it, and need no number.
+# Where one word tells two names apart, past where any sign cuts them, both labels show it.
 WORDS = ["Garcia", "Lopez", "Rodriguez", "Montgomery", "(Monday)", "II", "7", "مريم"]
 for seed in range(40):
     draw = random.Random(seed)
-    start = "Creative Writing and Drama and Dance" + draw.choice([" ", "-", " de la "])
+    start = "Creative Writing and Drama and Dance and Singing" + draw.choice([" ", "-", " de la "])
     end = draw.choice(["", " Jr", " de la Torre y Mendoza"])
     words = {start + word + end: word for word in draw.sample(WORDS, draw.randint(2, 5))}
-    for labels in published_labels(school_of(draw, list(words), list(words))):
-        for name, [*_, last] in labels.items():
-            assert words[name] in " ".join(labels[name]) and "#" not in last, labels[name]
+    signs, tags = published_labels(school_of(draw, list(words), list(words)))
+    for name, word in words.items():
+        assert word in signs[name][0] and "#" not in signs[name][0], signs[name]
+        # A tag's line holds "Montgomery", but not with the "…" that says that the name goes on.
+        shown = "Montg…" if word == "Montgomery" and end else word
+        assert shown in " ".join(tags[name]) and "#" not in tags[name][-1], tags[name]

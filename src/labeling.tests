@@ -1,0 +1,64 @@
+import ./art
+
+fn tags(full_names: [Text]) -> List<Text> {
+  labels = distinct(full_names, List.filled(full_names.size, art.tag_space))
+  labels.map(lines => lines.join(" / "))
+}
+
+fn signs(clubs: [(Text, Text)], plot_cells: Int = 4) -> List<Text> {
+  spaces = clubs.map(((_, note)) => art.sign_space(plot_cells, note))
+  distinct(clubs.map(((name, _)) => name), spaces).map(lines => lines[0])
+}
+
+test "tags that would be alike keep what tells them apart, and others stay as they are" {
+  expect tags([
+    "Isabella Fernandez Garcia",
+    "Ada",
+    "Isabella Fernandez Lopez",
+    "Muhammad Abdullah Khan",
+  ]) == ["Isabella / Fer… Garcia", "Ada", "Isabella / Fer… Lopez", "Muhammad / Abdullah K…"]
+}
+
+test "signs that are only cut in different places are told apart too" {
+  expect signs([
+    ("Creative Writing and Drama (Monday)", "1 seat"),
+    ("Creative Writing and Drama (Tuesday)", "12 seats"),
+  ]) == ["Creative Writing… (Monday)", "Creative Writin… (Tuesday)"]
+}
+
+// The small f is narrower, so the narrower sign would cut the two names in different places.
+test "that's so even if their case differs" {
+  rest = "Montgomery {"龙".repeat(19)}虎"
+  clubs: List<(Text, Text)> = [
+    ("AFernandez {rest} 2", "5 seats"),
+    ("Afernandez {rest} 1", "1 seat"),
+  ]
+  found = signs(clubs, plot_cells: 5)
+  expect found[0].ends_with("… 2") and found[1].ends_with("… 1")
+}
+
+test "a new label that's like another one shows that difference too" {
+  clubs: List<Text> = ["Drama (Monday)", "Drama (Tuesday)", "Poetry (Monday)", "Poetry (Tuesday)"]
+  expect signs(clubs.map(club => ("Creative Writing and {club}", "1 seat"))) == [
+    "Creative W… Drama (Monday)",
+    "Creative… Drama (Tuesday)",
+    "Creative W… Poetry (Monday)",
+    "Creative… Poetry (Tuesday)",
+  ]
+}
+
+// Each name differs from all the later ones in its own word, so the last ones differ in many.
+fn crowd() -> List<Text> {
+  List.filled_by(12, at => "Isabella Fernandez {"Maria ".repeat(at)}Wanda")
+}
+
+test "a tag ends with its position if its differences can't fit" {
+  found = tags(crowd())
+  expect found[0] == "Isabella / Fer… Wanda" and found[1] == "Isabella… / Maria Wanda"
+  expect found[8] == "Isabella / Fernan… #9" and found[11] == "Isabella / Ferna… #12"
+}
+
+test "a name that looks like a numbered tag keeps its own" {
+  found = tags(crowd() + ["Isabella Ferna… #12"])
+  expect found[11] == "Isabella / Fern… : #12" and found[12] == "Isabella / Ferna… #12"
+}
