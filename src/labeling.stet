@@ -19,8 +19,12 @@ fn Space.cut(self, text: Str) -> Label {
 
 pub fn Space.holds(self, text: Str) -> Bool { @cut(text).join(" ") == text }
 
-// Two labels are alike if they have the same look.
-fn look(label: Label) -> Text { names.key(label.join(" ")).replace(" …", "…") }
+// Two labels are alike if they have the same look. SVG can't hold U+FFFE or U+FFFF, so each of them
+// is drawn as U+FFFD.
+fn look(label: Label) -> Text {
+  drawn = label.join(" ").replace("\u{fffe}", "\u{fffd}").replace("\u{ffff}", "\u{fffd}")
+  names.key(drawn).replace(" …", "…")
+}
 
 // The groups of two or more members that share a look.
 fn alike(members: [Size], look_of: fn(Size) -> Text) -> List<List<Size>> {

@@ -62,3 +62,7 @@ test "a name that looks like a numbered tag keeps its own" {
   found = tags(crowd() + ["Isabella Ferna… #12"])
   expect found[11] == "Isabella / Fern… : #12" and found[12] == "Isabella / Ferna… #12"
 }
+
+test "names that differ only in what a picture can't hold are numbered" {
+  expect tags(["A\u{fffe}", "A\u{ffff}"]) == ["A\u{fffe} #1", "A\u{ffff} #2"]
+}
