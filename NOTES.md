@@ -1,10 +1,11 @@
 # Notes
 
 ## Open questions about the spec
-- **Which labels are "already distinct"?** A sign has less room beside "12 seats" than beside
-  "1 seat", so two clubs could read "…and Drama…" and "…and Dram…". Those don't say which is which, so
+- **Which labels are "already distinct"?** A sign has less room beside "12 seats" than beside "1
+  seat", so two clubs could read "…and Drama…" and "…and Dram…". Those don't say which is which, so
   we count two signs as alike if even the wider one would cut both names in the same way. We also
-  count labels as alike if they differ only as two spellings of one name may, or by a space before "…".
+  count labels as alike if they differ only as two spellings of one name may, or by a space before
+  "…".
 - **What if a sign was cut shorter in a replay than in the film?** It can't both stay as it was and
   be the same in every picture. We keep the film's label, and widen that replay's yard to hold it.
 
@@ -47,8 +48,9 @@
 - In a picture, a name that's too long is squeezed and then cut short. A round's captions that don't
   fit are counted, with bumps and refusals shown first. A replay always has every chapter.
 - A sign or a tag that would be like another keeps each word at which its name first differs from
-  such a name, or the letters around the difference if the word is too long, and then as much of
-  its start as fits. If another name looks just like a numbered label, the number gets a colon before it.
+  such a name, or the letters around the difference if the word is too long, and then as much of its
+  start as fits. If another name looks just like a numbered label, the number gets a colon before
+  it.
 - Nothing is cut or counted on the film's last page. The picture is made taller if the page needs it,
   and a word that's too long to squeeze runs on to the next line.
 - In the pictures, the page, `result` and `story`, a name in a right-to-left script is followed by one

@@ -47,10 +47,11 @@ The title is optional, and either kind of list may be empty. A name can have spa
 colon. Applicants whom a club doesn't list come after those it does, in *sign-up order*, which is the
 order of the `applicant` lines.
 
-In the file and on the command line, names are compared without their case, extra spaces or invisible
-characters (Unicode's default-ignorable ones, such as a zero-width space). So you can paste a name
-from any story, result or page. Accents still count: Zoe and Zoë are two children, and so are İpek
-and ipek. So are two names that are spelled with look-alike letters from different alphabets.
+In the file and on the command line, names are compared without their case, extra spaces or
+invisible characters (Unicode's default-ignorable ones, such as a zero-width space). So you can
+paste a name from any story, result or page. Accents still count: Zoe and Zoë are two children, and
+so are İpek and ipek. So are two names that are spelled with look-alike letters from different
+alphabets.
 
 There's no limit on size, but the pictures are easiest to follow with a few dozen applicants. With
 2,000 applicants and 50 clubs, `animate` takes under a second, and the sizes depend on how many
@@ -95,9 +96,9 @@ The words:
   a place" names just those who have none.
 - No command can tell a story or give results from a run that isn't true of that school.
 
-The other proofs start once the file has been read, so a child who's entered under two spellings counts
-as two applicants. They stop at those sentences, and don't cover putting them on a page or in a picture.
-They take Stet's libraries as correct.
+The other proofs start once the file has been read, so a child who's entered under two spellings
+counts as two applicants. They stop at those sentences, and don't cover putting them on a page or in
+a picture. They take Stet's libraries as correct.
 
 These are only tested:
 
@@ -115,8 +116,8 @@ These are only tested:
   chapter of a replay, and what a viewer that can't animate shows. No test looks at how a browser
   draws them.
 - That a label is the same in every picture, fits its room and shows what tells it apart.
-  test/labels.py checks that on generated schools, with the program's own estimates of Arial's widths.
-  That no two labels are alike is also checked on every run that has to change one.
+  test/labels.py checks that on generated schools, with the program's own estimates of Arial's
+  widths. That no two labels are alike is also checked on every run that has to change one.
 - That the film's last page has every club's line and "Without a place" in full, in a picture that's
   only taller when it has to be. test/last_page.py checks that on generated schools.
 - That names in right-to-left scripts, such as Arabic and Hebrew, keep their places in a sentence in

@@ -70,20 +70,18 @@ fn Style.divide(self, word: Str, width: Int) -> List<Text> {
   lines + [line]
 }
 
-pub fn Style.shorten(self, text: Str, width: F64) -> Text {
-  if @width_of(text) <= width { return text }
+// What `line` shows of the text.
+pub fn Style.cut(self, text: Str, width: Int) -> Text {
+  if @can_hold(text, width) { return text }
   var kept = "", used = @width_of("…")
   for grapheme in unicode.graphemes(text) {
     used += @width_of(grapheme)
-    if used > width { break }
+    if used > F64(width) / tightest { break }
     kept += grapheme
   }
 
   kept + "…"
 }
-
-// What `line` shows of the text.
-pub fn Style.cut(self, text: Str, width: Int) -> Text { @shorten(text, F64(width) / tightest) }
 
 // Draws one line that's no wider than `width`, with its baseline at y.
 pub fn Style.line(self, text: Str, x: Int, y: Int, width: Int) -> Html {
