@@ -1,29 +1,36 @@
 # Notes
 
 ## Open questions about the spec
-- **Which labels are "already distinct"?** A sign has less room beside "12 seats" than beside "1
-  seat", so two clubs could read "…and Drama…" and "…and Dram…". Those don't say which is which, so
-  we count two signs as alike if even the wider one would cut both names in the same way. We also
-  count labels as alike if they differ only as two spellings of one name may, or by a space before
-  "…".
-- **What if a sign was cut shorter in a replay than in the film?** It can't both stay as it was and
-  be the same in every picture. We keep the film's label, and widen that replay's yard to hold it.
+- **Is a ticket made from the name "as it's compared", or in "lower case"?** They differ for a few
+  letters: Strauß is compared as "strauss", and Νίκος as "νίκοσ". We use the name as it's compared,
+  so that two spellings of one name have one ticket.
+- **Do invisible characters count in a seed?** It's read as a title is, so they do, and a family who
+  retypes such a seed gets other tickets. We count a seed that has nothing else as empty.
 
 ## Rules that must always hold
 1. No club ever holds more applicants than it has seats.
 2. Nobody holds two places, or a place at a club that they didn't ask for.
-3. At the end, nobody prefers a club that has room for them, or that ranks them above someone it kept.
-4. Every explanation matches an event that really happened, and no refusal goes unexplained.
-5. The pictures show the run as it was: after each round, everyone sits where the run put them.
+3. At the end, nobody prefers a club that's open to them and either has room or puts them above
+   someone it kept.
+4. Every explanation matches an event that really happened, and gives the reason that really decided
+   it. No refusal goes unexplained.
+5. The pictures show the run as it was: after each round, everyone sits where the run put them. Signs
+   and captions agree with the stories.
 6. The matching always settles, and the same file always gives the same outcome.
 7. Nobody gets a second place by an invisible difference in their name, and a name that's copied in
-   full from any story, result or page finds the same child or club.
+   full from any story, result or page finds the same child, club or group.
 8. The film's last page names every child, with their club or as without a place.
 9. No two children, and no two clubs, are labeled alike in a school's pictures.
+10. Nobody is ever held by a club that's closed to them.
+11. With a lottery, reordering the file's lines never changes who gets which spot, and adding or
+    removing a child never changes the others' order in the draw.
 
 ## Other rules
-- Applicants whom a club doesn't list come last, in sign-up order. An explanation says so whenever
-  that decided a seat.
+- Whenever sign-up order or the lottery decided a seat, the explanation says so.
+- An entry in a club's priorities uses up its rank even if it covers nobody new, as an empty group
+  does.
+- A limit's groups are named in the limit's order. If they're all empty, the club is closed to all.
+- A group may have a club's name. If it has an applicant's, the mistake is on the group's line.
 - When a full club refuses someone, the refusal names the holder of its last seat at that moment: the
   lowest in its priorities of those that it was holding.
 - Stories and replays name other children, and give their ranks.
@@ -43,18 +50,26 @@
 - A replay shows only the clubs that its applicant tried and the people who sat there. It skips the
   rounds in which its applicant tries nothing and nobody takes a seat at those clubs.
 - A bench is drawn with at most 24 seats that stay empty. Its sign has the real capacity.
-- The last line of a sign is cut short at a word if it's too long, but a replay's always keeps the
-  rank. A shirt has room for three digits.
+- The film's sign lists a club's priorities as they were entered. If there are none, it says "sign-up
+  order" or "lottery". A limited club's sign has a third line, such as "Only for Year 6".
+- A replay's sign gives its child's rank and the group that it comes from, or says that the club
+  doesn't list them. If the club is closed to them, it says that instead.
+- The small lines of a sign are cut short at a word if they're too long, but a replay's always keeps
+  the rank, and then as much of the group's name as fits. A shirt has room for three digits.
 - In a picture, a name that's too long is squeezed and then cut short. A round's captions that don't
   fit are counted, with bumps and refusals shown first. A replay always has every chapter.
+- Two signs count as alike if even the wider one would cut both names in the same way. Labels also
+  count as alike if they differ only as two spellings of one name may, or by a space before "…".
+- A replay has the film's labels, and its yard is widened if a sign needs that.
 - A sign or a tag that would be like another keeps each word at which its name first differs from
   such a name, or the letters around the difference if the word is too long, and then as much of its
   start as fits. If another name looks just like a numbered label, the number gets a colon before
   it.
 - Nothing is cut or counted on the film's last page. The picture is made taller if the page needs it,
   and a word that's too long to squeeze runs on to the next line.
-- In the pictures, the page, `result` and `story`, a name in a right-to-left script is followed by one
-  invisible mark (U+200E), so that it keeps its place in a sentence. The title and error messages
-  get none.
+- In the pictures, the page, `result`, `story` and `lottery`, a name in a right-to-left script is
+  followed by one invisible mark (U+200E), so that it keeps its place in a sentence. The title, the
+  seed and error messages get none.
+- The draw has every applicant, even one who asks for no club. The page has it after the stories.
 - A figure's looks come from its position in the file, and say nothing about the child.
 - If `publish` fails partway, it leaves what it saved. Empty the folder before trying again.
