@@ -56,7 +56,7 @@ pub fn overview(school: School, run: Run, labels: Labels) -> Text {
 }
 
 fn overview_sign(school: School, labels: Labels, club: Size) -> Sign {
-  listed = school.clubs[club].priorities.keys().map(applicant => school.applicants[applicant].name)
+  listed = school.clubs[club].priorities.map(entry => school.entry_name(entry))
   Sign {
     name: labels.signs[club],
     note: seats_note(school.clubs[club]),
@@ -95,8 +95,8 @@ pub fn replay(school: School, run: Run, labels: Labels, hero: Size) -> Text {
 fn replay_sign(school: School, labels: Labels, club: Size, hero: Size) -> Sign {
   applicant = school.applicants[hero]
   choice = applicant.choices.find(club) else panic("an applicant only tries their own choices")
-  (verb, ending): (Str, Text) = match school.clubs[club].priorities.get(hero) {
-    some(position) => ("ranks", " {words.ordinal(position)}")
+  (verb, ending): (Str, Text) = match school.rank(school.clubs[club], hero) {
+    some(rank) => ("ranks", " {school.rank_name(school.clubs[club], rank)}")
     none => ("doesn't list", "")
   }
 

@@ -57,27 +57,34 @@ fn State.next_club(self, school: School, applicant: Size) -> Size {
 }
 
 // The seat of the holder whom the club would release first.
-fn lowest_seat(club: Club, bench: [Size]) -> Size {
+fn lowest_seat(school: School, club: Club, bench: [Size]) -> Size {
   require not bench.is_empty()
+  proved require every holder in bench { holder < school.applicants.size }
   claim result < bench.size
-  claim every holder in bench { not club.prefers(bench[result], holder) }
+  claim every holder in bench { not promises.is_ahead(school, club, bench[result], holder) }
 
-  var lowest: Size = 0
+  var lowest: Size = 0, lowest_key = school.priority_key(club, bench[0])
   for seat, holder in bench {
-    if club.prefers(bench[lowest], holder) { lowest = seat }
+    key = school.priority_key(club, holder)
+    if key > lowest_key {
+      lowest = seat
+      lowest_key = key
+    }
   }
 
   lowest
 }
 
-fn answer_for(club: Club, bench: [Size], applicant: Size) -> Answer {
+fn answer_for(school: School, club: Club, bench: [Size], applicant: Size) -> Answer {
   proved require bench.size <= club.capacity and not bench.has(applicant)
-  claim promises.is_true_answer(club, bench, applicant, result)
+  proved require applicant < school.applicants.size
+  proved require every holder in bench { holder < school.applicants.size }
+  claim promises.is_true_answer(school, club, bench, applicant, result)
 
   if bench.size < club.capacity { return :held(bench.size) }
   if bench.is_empty() { return :no_seats }
-  seat = lowest_seat(club, bench)
-  if club.prefers(applicant, bench[seat]) {
+  seat = lowest_seat(school, club, bench)
+  if school.prefers(club, applicant, bench[seat]) {
     :held_instead_of(seat, bench[seat])
   } else {
     :full(bench[seat])
@@ -118,7 +125,7 @@ fn State.try_next_choice(edit self, school: School, applicant: Size, round: Int)
 
   choice = @progress[applicant].choice
   club = @next_club(school, applicant)
-  answer = answer_for(school.clubs[club], @benches[club], applicant)
+  answer = answer_for(school, school.clubs[club], @benches[club], applicant)
   match answer {
     :held(seat) => {
       @benches[club].push(applicant)
@@ -174,7 +181,7 @@ fn State.in_answering_order(self, school: School, waiting: [Size]) -> List<Size>
 
   waiting.sorted_by(applicant => {
     club = @next_club(school, applicant)
-    (club, school.clubs[club].priority_key(applicant))
+    (club, school.priority_key(school.clubs[club], applicant))
   })
 }
 

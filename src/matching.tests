@@ -10,7 +10,7 @@ test "a bump sets off a chain, and someone runs out of choices" {
       Applicant { name: "Cy", choices: [1, 2] },
     ],
     clubs: [
-      Club.listing("Art", 1, [1, 0]),
+      Club.listing("Art", 1, [:child(1), :child(0)]),
       Club.listing("Band", 1, []),
       Club.listing("Chess", 0, []),
     ],
@@ -45,7 +45,7 @@ fn every_outcome(school: School) -> List<List<Int>> {
 }
 
 fn model_rank(club: Club, applicant: Size) -> Int {
-  club.priorities.get(applicant) else (100 + applicant)
+  club.priorities.find(:child(applicant)) else (100 + applicant)
 }
 
 fn is_fair(school: School, outcome: [Int]) -> Bool {

@@ -1,6 +1,32 @@
 // What a run promises, in the words of the spec. These are only for claims, and are never built.
 import ./matching { Answer, Event, Run }
-import ./school { Club, School }
+import ./school { Club, Priority, School }
+
+spec fn is_member(school: School, applicant: Size, group: Size) -> Bool {
+  applicant < school.applicants.size and school.applicants[applicant].groups.has(group)
+}
+
+pub spec fn covers(school: School, entry: Priority, applicant: Size) -> Bool {
+  match entry {
+    :child(child) => child == applicant
+    :group(group) => is_member(school, applicant, group)
+  }
+}
+
+// Each entry is one rank, and a child has the first entry that covers them.
+pub spec fn rank(school: School, club: Club, applicant: Size) -> Int? {
+  club.priorities.find_where(entry => covers(school, entry, applicant))
+}
+
+// Children who share an entry are tied, as are those left unlisted.
+pub spec fn is_ahead(school: School, club: Club, one: Size, other: Size) -> Bool {
+  match (rank(school, club, one), rank(school, club, other)) {
+    (some(first), some(second)) if first != second => first < second
+    (some(_), none) => true
+    (none, some(_)) => false
+    else => one < other
+  }
+}
 
 pub spec fn is_within_capacity(school: School, benches: [List<Size>]) -> Bool {
   benches.size == school.clubs.size
@@ -30,8 +56,9 @@ pub spec fn places_were_asked_for(school: School, benches: [List<Size>]) -> Bool
 }
 
 // The club has no room, and ranks everyone on its bench above the applicant.
-pub spec fn is_out_of_reach(club: Club, bench: [Size], applicant: Size) -> Bool {
-  bench.size == club.capacity and every holder in bench { club.prefers(holder, applicant) }
+pub spec fn is_out_of_reach(school: School, club: Club, bench: [Size], applicant: Size) -> Bool {
+  bench.size == club.capacity
+    and every holder in bench { is_ahead(school, club, holder, applicant) }
 }
 
 // For each club that an applicant ranked, they have a place there or at one that they like better,
@@ -40,27 +67,34 @@ pub spec fn is_stable(school: School, benches: [List<Size>]) -> Bool {
   benches.size == school.clubs.size and every applicant in 0..school.applicants.size {
     choices = school.applicants[applicant].choices
     every choice in 0..choices.size {
-      is_out_of_reach(school.clubs[choices[choice]], benches[choices[choice]], applicant)
+      is_out_of_reach(school, school.clubs[choices[choice]], benches[choices[choice]], applicant)
         or any better in 0..=choice { benches[choices[better]].has(applicant) }
     }
   }
 }
 
-spec fn is_lowest(club: Club, bench: [Size], holder: Size) -> Bool {
-  bench.has(holder) and every other in bench { other == holder or club.prefers(other, holder) }
+spec fn is_lowest(school: School, club: Club, bench: [Size], holder: Size) -> Bool {
+  bench.has(holder)
+    and every other in bench { other == holder or is_ahead(school, club, other, holder) }
 }
 
 // Whether the answer tells the truth about the bench that the applicant found.
-pub spec fn is_true_answer(club: Club, bench: [Size], applicant: Size, answer: Answer) -> Bool {
+pub spec fn is_true_answer(
+  school: School,
+  club: Club,
+  bench: [Size],
+  applicant: Size,
+  answer: Answer,
+) -> Bool {
   match answer {
     :held(seat) => seat == bench.size and bench.size < club.capacity
     :held_instead_of(seat, bumped) => bench.size == club.capacity
       and seat < bench.size
       and bench[seat] == bumped
-      and is_lowest(club, bench, bumped)
-      and club.prefers(applicant, bumped)
-    :full(last_holder) =>
-      is_out_of_reach(club, bench, applicant) and is_lowest(club, bench, last_holder)
+      and is_lowest(school, club, bench, bumped)
+      and is_ahead(school, club, applicant, bumped)
+    :full(last_holder) => is_out_of_reach(school, club, bench, applicant)
+      and is_lowest(school, club, bench, last_holder)
     :no_seats => club.capacity == 0
   }
 }
@@ -92,6 +126,7 @@ pub spec fn is_true_event(school: School, earlier: [Event], event: Event) -> Boo
     and event.choice == refusal_count(earlier, event.applicant)
     and school.applicants[event.applicant].choices.get(event.choice) == event.club
     and is_true_answer(
+      school,
       school.clubs[event.club],
       bench_after(earlier, event.club),
       event.applicant,
@@ -155,7 +190,9 @@ pub spec fn is_answered_before(
   other: Size,
 ) -> Bool {
   club < other_club
-    or (club == other_club and club < school.clubs.size and school.clubs[club].prefers(one, other))
+    or (club == other_club
+      and club < school.clubs.size
+      and is_ahead(school, school.clubs[club], one, other))
 }
 
 // Whom the event's explanation says has a seat, if anyone.
@@ -197,8 +234,8 @@ pub spec fn follows_priorities(school: School, event: Event) -> Bool {
   club = school.clubs.get(event.club) else return false
   match event.answer {
     :held(_) => true
-    :held_instead_of(_, bumped) => club.prefers(event.applicant, bumped)
-    :full(last_holder) => club.prefers(last_holder, event.applicant)
+    :held_instead_of(_, bumped) => is_ahead(school, club, event.applicant, bumped)
+    :full(last_holder) => is_ahead(school, club, last_holder, event.applicant)
     :no_seats => club.capacity == 0
   }
 }

@@ -20,7 +20,8 @@ pub fn Sketch.school(self) -> School {
   rankings = @rankings.first_items(6)
   var clubs = List<Club>(), applicants = List<Applicant>()
   for at, (capacity, listed) in @clubs.first_items(4) {
-    clubs.push(Club.listing("C{at}", capacity, distinct_below(listed, rankings.size)))
+    children = distinct_below(listed, rankings.size)
+    clubs.push(Club.listing("C{at}", capacity, children.map(who => :child(who))))
   }
 
   for at, ranking in rankings {
@@ -44,7 +45,8 @@ pub fn busy_school(seed: u32) -> School {
   for at in 0..club_count {
     listed = shuffled(edit rng, applicant_count)
     capacity = rng.below(if at == 0 { 9 } else { 4 })
-    clubs.push(Club.listing("C{at}", capacity, listed[..rng.below(applicant_count + 1)]))
+    children = listed[..rng.below(applicant_count + 1)]
+    clubs.push(Club.listing("C{at}", capacity, children.map(who => :child(who))))
   }
 
   for at in 0..applicant_count {
@@ -71,7 +73,7 @@ pub fn model_rounds(school: School) -> List<List<List<Size>>> {
 
     if pools == before { return rounds }
     for at, club in school.clubs {
-      pools[at].sort_by(who => club.priorities.get(who) else (100 + who))
+      pools[at].sort_by(who => club.priorities.find(:child(who)) else (100 + who))
       pools[at].truncate(club.capacity)
     }
 

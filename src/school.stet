@@ -1,25 +1,35 @@
-// What the organizer supplies: the applicants with their rankings, and the clubs with their
-// capacities and priorities. Applicants and clubs are known by their positions in the two lists.
+// What the organizer supplies: the applicants with their rankings and groups, and the clubs with
+// their capacities and priorities. Applicants, clubs and groups are known by their positions in the
+// three lists.
 import ./direction
+import ./promises
 import ./wording
 import ./words
 
 pub data Applicant {
   name: Text,
   choices: List<Size>,  // clubs, with the favorite first
+  groups: List<Size> = [],
 }
+
+// One entry in a club's priorities.
+pub type Priority = child(Size) | group(Size)
 
 pub type Club {
   pub readonly name: Text,
   pub readonly capacity: Size,
-  pub readonly priorities: Map<Size, Size>,  // each listed applicant's position, where 0 is the top
+  pub readonly priorities: List<Priority>,  // with the highest first
+  positions: Map<Priority, Size>,           // where each of those first appears
 }
-  // There are no ties, so two ranks always explain a decision.
-  claim every one, first in @priorities {
-    every other, second in @priorities { one == other or first != second }
-  }
+  claim every entry, position in @positions { @priorities.get(position) == entry }
+  claim every at, entry in @priorities { @positions.get(entry) is some(first) and first <= at }
 
-pub data School { title: Text, applicants: List<Applicant>, clubs: List<Club> }
+pub data School {
+  title: Text,
+  applicants: List<Applicant>,
+  clubs: List<Club>,
+  groups: List<Text> = [],  // their names
+}
   where every applicant in applicants {
     every club in applicant.choices { club < clubs.size }
   }
@@ -30,12 +40,20 @@ pub fn School.names_of(self, applicants: [Size]) -> Text {
   words.series(applicants.map(applicant => @applicants[applicant].name))
 }
 
+pub fn School.entry_name(self, entry: Priority) -> Text {
+  match entry {
+    :child(applicant) => @applicants[applicant].name
+    :group(group) => @groups[group]
+  }
+}
+
 // The same school, with names that keep their places in a sentence, wherever it's shown.
 pub fn School.for_display(self) -> School {
   claim result.applicants.size == @applicants.size and result.clubs.size == @clubs.size
   claim every at, applicant in @applicants {
     result.applicants[at].name == direction.closed(applicant.name)
       and result.applicants[at].choices == applicant.choices
+      and result.applicants[at].groups == applicant.groups
   }
 
   claim every at, club in @clubs {
@@ -44,45 +62,78 @@ pub fn School.for_display(self) -> School {
       and result.clubs[at].priorities == club.priorities
   }
 
+  claim result.groups.size == @groups.size
+  claim every at, group in @groups { result.groups[at] == direction.closed(group) }
+
   School {
     title: @title,
     applicants: @applicants.map(one => Applicant { ..one, name: direction.closed(one.name) }),
     clubs: @clubs.map(one => Club { ..one, name: direction.closed(one.name) }),
+    groups: @groups.map(group => direction.closed(group)),
   }
 }
 
-// `listed` has applicants in order of priority, with the highest first.
-pub fn Club.listing(name: Str, capacity: Size, listed: [Size]) -> Club {
-  claim result.name == name and result.capacity == capacity
-  claim every applicant in listed { result.priorities.has(applicant) }
-  claim every applicant, position in result.priorities { listed.get(position) == applicant }
+pub fn Club.listing(name: Str, capacity: Size, priorities: [Priority]) -> Club {
+  claim result.name == name and result.capacity == capacity and result.priorities == priorities
 
-  var priorities = Map<Size, Size>()
-  for position, applicant in listed { priorities[applicant] = position }
-  Club { name, capacity, priorities }
-}
-
-// Orders applicants as the club does, with the lowest key first. Those on its list come before all
-// the others, who follow in sign-up order.
-pub fn Club.priority_key(self, applicant: Size) -> (Int, Int) {
-  (@priorities.get(applicant) else Int.max_value(), applicant)
-}
-
-pub fn Club.prefers(self, one: Size, other: Size) -> Bool {
-  claim result == match (@priorities.get(one), @priorities.get(other)) {
-    (some(first), some(second)) => first < second
-    (some(_), none) => true
-    (none, some(_)) => false
-    (none, none) => one < other
+  var positions = Map<Priority, Size>()
+  for position, entry in priorities {
+    if not positions.has(entry) { positions[entry] = position }
   }
 
-  @priority_key(one) < @priority_key(other)
+  Club { name, capacity, priorities, positions }
 }
 
-test "a club prefers those on its list, and then goes by sign-up order" {
-  club = Club.listing("Chess", 1, [3, 1])
-  applicants: List<Size> = [0, 1, 2, 3]
-  expect applicants.sorted_by(applicant => club.priority_key(applicant)) == [3, 1, 0, 2]
-  expect club.prefers(3, 1) and club.prefers(1, 0) and club.prefers(0, 2)
-  expect not club.prefers(2, 0) and not club.prefers(1, 1)
+// The position of the first entry that covers the applicant, or none if the club doesn't list them.
+pub fn School.rank(self, club: Club, applicant: Size) -> Size? {
+  require applicant < @applicants.size
+  claim result == promises.rank(self, club, applicant)
+
+  var best: Size? = club.positions.get(:child(applicant))
+  for group in @applicants[applicant].groups {
+    position = club.positions.get(:group(group)) else continue
+    best = min(position, best else position)
+  }
+
+  best
+}
+
+// Orders applicants as the club does, with the lowest key first. Those whom it lists come before
+// all the others, and sign-up order breaks ties.
+pub fn School.priority_key(self, club: Club, applicant: Size) -> (Int, Int) {
+  (@rank(club, applicant) else Int.max_value(), applicant)
+}
+
+pub fn School.prefers(self, club: Club, one: Size, other: Size) -> Bool {
+  require one < @applicants.size and other < @applicants.size
+  claim result == promises.is_ahead(self, club, one, other)
+
+  @priority_key(club, one) < @priority_key(club, other)
+}
+
+// A rank as stories and signs give it, such as "1st" or "2nd (Year 6)".
+pub fn School.rank_name(self, club: Club, rank: Size) -> Text {
+  claim result == wording.rank_name(self, club, rank)
+
+  match club.priorities[rank] {
+    :child(_) => words.ordinal(rank)
+    :group(group) => "{words.ordinal(rank)} ({@groups[group]})"
+  }
+}
+
+test "a club goes by the first entry that covers a child, and then by sign-up order" {
+  club = Club.listing("Chess", 1, [:child(3), :group(1), :child(5), :group(0), :child(1)])
+  memberships: List<List<Size>> = [[], [], [], [0, 1], [0], [0, 1], [1]]
+  school = School {
+    title: "",
+    applicants: memberships.map(groups => Applicant { name: "", choices: [], groups }),
+    clubs: [club],
+    groups: ["Year 6", "Returning"],
+  }
+
+  applicants: List<Size> = [0, 1, 2, 3, 4, 5, 6]
+  expect applicants.sorted_by(who => school.priority_key(club, who)) == [3, 5, 6, 4, 1, 0, 2]
+  expect school.prefers(club, 3, 1) and school.prefers(club, 1, 0) and school.prefers(club, 0, 2)
+  expect not school.prefers(club, 2, 0) and not school.prefers(club, 1, 1)
+  expect school.rank_name(club, 0) == "1st" and school.rank_name(club, 1) == "2nd (Returning)"
 }

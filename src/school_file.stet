@@ -143,7 +143,11 @@ pub fn parse(text: Str) -> School {
     }),
     clubs: List.filled_by(capacities.size, at => {
       entry = clubs.entries[at]
-      Club.listing(entry.name, capacities[at], applicants.look_up(entry))
+      Club.listing(
+        entry.name,
+        capacities[at],
+        applicants.look_up(entry).map(child => :child(child)),
+      )
     }),
   }
 

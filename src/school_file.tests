@@ -18,7 +18,7 @@ test "names match whatever their case and spacing" {
       Applicant { name: "Ada", choices: [1, 0] },
       Applicant { name: "Ben", choices: [] },
     ],
-    clubs: [Club.listing("Chess", 1, [1, 0]), Club.listing("Model trains", 0, [])],
+    clubs: [Club.listing("Chess", 1, [:child(1), :child(0)]), Club.listing("Model trains", 0, [])],
   }
 
   expect parse(example) == expected
@@ -81,7 +81,7 @@ test "a capacity is a whole number of seats" {
 fn lines_with(school: School, mention: fn(Str) -> Text) -> List<Text> {
   var lines: List<Text> = ["title: {school.title}"]
   for club in school.clubs {
-    list = club.priorities.keys().map(listed => mention(school.applicants[listed].name))
+    list = club.priorities.map(entry => mention(school.entry_name(entry)))
     lines.push("club {club.name}, {club.capacity} seats: {list.join(", ")}")
   }
 

@@ -46,18 +46,26 @@ fn opening(school: School, hero: Size) -> Text {
   "{applicant.name} asks for {clubs.join(", then ")}."
 }
 
+fn tie_break(school: School, winner: Size) -> Text {
+  "{school.applicants[winner].name} signed up first"
+}
+
 // Says why the club put the winner first.
 fn reason(school: School, club: Club, winner: Size, loser: Size) -> Text {
-  proved require club.prefers(winner, loser)
+  proved require promises.is_ahead(school, club, winner, loser)
   claim wording.true_reason(school, club, winner, loser) is some(text) and result == text
 
-  winner_name = school.applicants[winner].name
+  high = school.rank(club, winner)
+    else return "{club.name} lists neither of them, and {tie_break(school, winner)}."
+  rank = school.rank_name(club, high)
+  ranking = "{club.name} ranks {school.applicants[winner].name} {rank}"
   loser_name = school.applicants[loser].name
-  high = club.priorities.get(winner)
-    else return "{club.name} lists neither of them, and {winner_name} signed up first."
-  ranking = "{club.name} ranks {winner_name} {words.ordinal(high)}"
-  low = club.priorities.get(loser) else return "{ranking}, and doesn't list {loser_name}."
-  "{ranking} and {loser_name} {words.ordinal(low)}."
+  low = school.rank(club, loser) else return "{ranking}, and doesn't list {loser_name}."
+  if low == high {
+    return "{club.name} ranks both {rank}, and {tie_break(school, winner)}."
+  }
+
+  "{ranking} and {loser_name} {school.rank_name(club, low)}."
 }
 
 fn explain(school: School, event: Event, hero: Size) -> Text {
@@ -97,14 +105,14 @@ fn verdict(school: School, run: Run, hero: Size) -> Text {
   proved require promises.is_true_run(school, run)
   claim wording.is_true_verdict(school, run, hero, result)
 
-  Applicant { name, choices } = school.applicants[hero]
+  Applicant { name, choices, .. } = school.applicants[hero]
   if choices.is_empty() { return "{name} gets no place." }
   choice = run.choice_won(school, hero) else return "{name} has no choices left, and gets no place."
   "{name} gets {school.clubs[choices[choice]].name} ({words.ordinal(choice)} choice)."
 }
 
 fn members_line(school: School, club: Club, bench: [Size], hero: Size) -> Text {
-  proved require not bench.is_empty() and promises.is_out_of_reach(club, bench, hero)
+  proved require not bench.is_empty() and promises.is_out_of_reach(school, club, bench, hero)
   claim wording.true_members_line(school, club, bench, hero) is some(line) and result == line
 
   members = if bench.size <= most_names {

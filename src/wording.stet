@@ -29,15 +29,39 @@ spec fn name_of(school: School, applicant: Int) -> Text {
   if 0 <= applicant < school.applicants.size { school.applicants[applicant].name } else { "" }
 }
 
+spec fn group_name(school: School, group: Size) -> Text {
+  if group < school.groups.size { school.groups[group] } else { "" }
+}
+
+// A rank that comes from a group is followed by the group's name.
+pub spec fn rank_name(school: School, club: Club, rank: Int) -> Text {
+  if club.priorities.get(rank) is some(:group(group)) {
+    "{nth(rank)} ({group_name(school, group)})"
+  } else {
+    nth(rank)
+  }
+}
+
+// What broke a tie in the winner's favor, or none if it went the other way.
+pub spec fn true_tie_break(school: School, winner: Size, loser: Size) -> Text? {
+  if winner < loser { "{name_of(school, winner)} signed up first" } else { none }
+}
+
 // Why the winner comes before the loser at this club, or none if they don't.
 pub spec fn true_reason(school: School, club: Club, winner: Size, loser: Size) -> Text? {
   (first, second) = (name_of(school, winner), name_of(school, loser))
-  match (club.priorities.get(winner), club.priorities.get(loser)) {
-    (some(high), some(low)) if high < low =>
-      "{club.name} ranks {first} {nth(high)} and {second} {nth(low)}."
-    (some(high), none) => "{club.name} ranks {first} {nth(high)}, and doesn't list {second}."
-    (none, none) if winner < loser =>
-      "{club.name} lists neither of them, and {first} signed up first."
+  match (promises.rank(school, club, winner), promises.rank(school, club, loser)) {
+    (some(high), some(low)) if high < low => "{club.name} ranks {first} {rank_name(school, club, high)} and {second} {rank_name(school, club, low)}."
+    (some(high), some(low)) if high == low => {
+      why = try true_tie_break(school, winner, loser)
+      "{club.name} ranks both {rank_name(school, club, high)}, and {why}."
+    }
+    (some(high), none) =>
+      "{club.name} ranks {first} {rank_name(school, club, high)}, and doesn't list {second}."
+    (none, none) => {
+      why = try true_tie_break(school, winner, loser)
+      "{club.name} lists neither of them, and {why}."
+    }
     else => none
   }
 }
@@ -72,7 +96,7 @@ pub spec fn true_chapter(school: School, event: Event, hero: Size) -> Text? {
 
 // The first closing line, which gives the hero's place.
 pub spec fn is_true_verdict(school: School, run: Run, hero: Size, line: Str) -> Bool {
-  Applicant { name, choices } = school.applicants.get(hero) else return false
+  Applicant { name, choices, .. } = school.applicants.get(hero) else return false
   if run.benches.any(bench => bench.has(hero)) {
     any choice, club in choices {
       run.benches[club].has(hero)
@@ -88,7 +112,7 @@ pub spec fn is_true_verdict(school: School, run: Run, hero: Size, line: Str) -> 
 
 // Who has a club that the hero missed, or none unless it ranks each of them above the hero.
 pub spec fn true_members_line(school: School, club: Club, bench: [Size], hero: Size) -> [u8]? {
-  if not (every holder in bench { club.prefers(holder, hero) }) { return none }
+  if not (every holder in bench { promises.is_ahead(school, club, holder, hero) }) { return none }
   (start, end) = ("{club.name} ends with ".bytes, " ahead of {name_of(school, hero)} there.".bytes)
   match bench.size {
     0 => none

@@ -47,7 +47,7 @@ spec fn State.refusals_stand(self, school: School) -> Bool {
   @has_sizes_of(school) and every applicant in 0..@progress.size {
     every choice in 0..@progress[applicant].choice {
       club = school.applicants[applicant].choices[choice]
-      promises.is_out_of_reach(school.clubs[club], @benches[club], applicant)
+      promises.is_out_of_reach(school, school.clubs[club], @benches[club], applicant)
     }
   }
 }
