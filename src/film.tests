@@ -14,6 +14,20 @@ test "a replay's sign keeps the rank, however long the name is" {
   expect replay_of("W".repeat(300)).contains(">1st choice, which ranks … 2nd<")
 }
 
+test "a sign names groups, and a replay's keeps the rank however long the group's name is" {
+  (group, detail) = each(
+    ("Year 6", "ranks Ada 2nd (Year 6)<"),
+    ("Year 6 {"W".repeat(300)}", "ranks Ada 2nd (Year 6 WWWWWWWWW…<"),
+  )
+  school = school_file.parse(
+    "club Art, 1 seat: Ben, {group}\ngroup {group}: Ada\napplicant Ada: Art\napplicant Ben:"
+  )
+  run = matching.run(school)
+  labels = labels_of(school, run)
+  expect overview(school, run, labels).contains(">Priority: Ben, Year 6")
+  expect replay(school, run, labels, 0).contains(">1st choice, which {detail}")
+}
+
 // Choir makes every sign of the film wide, but Ada's replay doesn't have Choir.
 test "a replay's sign is widened only if it needs that to show the film's label" {
   (club, width) = each(

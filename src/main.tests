@@ -101,6 +101,38 @@ test "a name is found whatever is hidden in it, and is shown as it was defined" 
   })
 }
 
+test "a reason names the group that a rank comes from" with scenarios {
+  school = """
+    group Year 6: Ben, Ada, Dev
+    group Year 5: Elena, Dev, Chloe
+    group Returning:
+    club Chess, 1 seat: Returning, Year 6, Ben
+    club Art, 1 seat: Dev, Year 6
+    club Drama, 1 seat: Year 5, Year 6
+    club Garden, 1 seat: Returning, Year 6
+    applicant Ada: Chess
+    applicant Ben: Chess, Art, Drama, Garden
+    applicant Chloe: Garden
+    applicant Dev: Art
+    applicant Elena: Art, Drama
+    """
+  expected = """
+    Ben asks for Chess, then Art, then Drama, then Garden.
+    Round 1: Ben tries Chess (1st choice) and is refused, since Ada has its only seat. Chess ranks both 2nd (Year 6), and Ada signed up first.
+    Round 2: Ben tries Art (2nd choice) and is refused, since Dev has its only seat. Art ranks Dev 1st and Ben 2nd (Year 6).
+    Round 3: Ben tries Drama (3rd choice) and is refused, since Elena has its only seat. Drama ranks Elena 1st (Year 5) and Ben 2nd (Year 6).
+    Round 4: Ben tries Garden (4th choice). It has no free seat left, but Ben takes the seat from Chloe. Garden ranks Ben 2nd (Year 6), and doesn't list Chloe.
+    Ben gets Garden (4th choice).
+    Chess ends with Ada, who is ahead of Ben there.
+    Art ends with Dev, who is ahead of Ben there.
+    Drama ends with Elena, who is ahead of Ben there.
+
+    """
+  with_school(school, () => {
+    expect run_command("story school Ben") == CommandResult { stdout: expected }
+  })
+}
+
 const pictures: List<(Text, Text)> = [
   ("matching.svg", "animate small"),
   ("replay-1-ada.svg", "replay small Ada"),

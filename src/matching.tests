@@ -44,11 +44,8 @@ fn every_outcome(school: School) -> List<List<Int>> {
   outcomes
 }
 
-fn model_rank(club: Club, applicant: Size) -> Int {
-  club.priorities.find(:child(applicant)) else (100 + applicant)
-}
-
-fn is_fair(school: School, outcome: [Int]) -> Bool {
+// `orders` has everyone in each club's order.
+fn is_fair(school: School, orders: [List<Size>], outcome: [Int]) -> Bool {
   for at, club in school.clubs {
     var kept = List<Size>()
     for who, applicant in school.applicants {
@@ -59,7 +56,8 @@ fn is_fair(school: School, outcome: [Int]) -> Bool {
     for who, applicant in school.applicants {
       if not applicant.choices[..outcome[who]].has(at) { continue }
       if kept.size < club.capacity { return false }
-      if kept.any(other => model_rank(club, who) < model_rank(club, other)) { return false }
+      position = orders[at].find(who) else panic("everyone is in the order")
+      if kept.any(other => orders[at][position..].has(other)) { return false }
     }
   }
 
@@ -76,9 +74,10 @@ test "the outcome is fair, and no fair outcome is better for anyone" (sketch: Sk
     ours.push(choice else applicant.choices.size)
   }
 
-  expect is_fair(school, ours)
+  orders = school.clubs.map(club => samples.model_order(school, club))
+  expect is_fair(school, orders, ours)
   for outcome in every_outcome(school) {
-    if not is_fair(school, outcome) { continue }
+    if not is_fair(school, orders, outcome) { continue }
     for who, choice in outcome { expect ours[who] <= choice }
   }
 }

@@ -1,12 +1,18 @@
 // Generated schools and a textbook run, for the tests of every module.
 import random
-import ./school { Applicant, Club, School }
+import ./school { Applicant, Club, Priority, School }
 
 pub type Few = Int where 0 <= it <= 5
 pub type Seats = Int where 0 <= it <= 3
 
-// The numbers pick clubs and applicants, whichever exist.
-pub data Sketch { rankings: List<List<Few>>, clubs: List<(Seats, List<Few>)> }
+pub type Pick = child(Few) | group(Few)
+
+// The numbers pick clubs, applicants and groups, whichever exist.
+pub data Sketch {
+  rankings: List<List<Few>>,
+  clubs: List<(Seats, List<Pick>)>,
+  groups: List<List<Few>>,
+}
 
 fn distinct_below(picks: [Few], limit: Size) -> List<Size> {
   var found = List<Size>()
@@ -15,20 +21,40 @@ fn distinct_below(picks: [Few], limit: Size) -> List<Size> {
   found
 }
 
-// Has up to six applicants, named A0, A1 and so on, and up to four clubs, named from C0.
+fn priorities_from(picks: [Pick], applicant_count: Size, group_count: Size) -> List<Priority> {
+  var found = List<Priority>()
+  for pick in picks {
+    match pick {
+      :child(number) => if applicant_count > 0 {
+        found.push_unique(:child(number % applicant_count))
+      }
+      :group(number) => if group_count > 0 { found.push_unique(:group(number % group_count)) }
+    }
+  }
+
+  found
+}
+
+// Has up to six applicants, named A0, A1 and so on, up to four clubs, named from C0, and up to
+// three groups, named from G0.
 pub fn Sketch.school(self) -> School {
   rankings = @rankings.first_items(6)
-  var clubs = List<Club>(), applicants = List<Applicant>()
-  for at, (capacity, listed) in @clubs.first_items(4) {
-    children = distinct_below(listed, rankings.size)
-    clubs.push(Club.listing("C{at}", capacity, children.map(who => :child(who))))
+  var clubs = List<Club>(), applicants = List<Applicant>(), groups = List<Text>()
+  for at, (capacity, picks) in @clubs.first_items(4) {
+    priorities = priorities_from(picks, rankings.size, min(@groups.size, 3))
+    clubs.push(Club.listing("C{at}", capacity, priorities))
   }
 
   for at, ranking in rankings {
     applicants.push(Applicant { name: "A{at}", choices: distinct_below(ranking, clubs.size) })
   }
 
-  School { title: "Sample", applicants, clubs }
+  for at, members in @groups.first_items(3) {
+    groups.push("G{at}")
+    for member in distinct_below(members, rankings.size) { applicants[member].groups.push(at) }
+  }
+
+  School { title: "Sample", applicants, clubs, groups }
 }
 
 fn shuffled(edit rng: random.Rng, count: Size) -> List<Size> {
@@ -42,19 +68,46 @@ fn shuffled(edit rng: random.Rng, count: Size) -> List<Size> {
 pub fn busy_school(seed: u32) -> School {
   var rng = random.new(seed), clubs = List<Club>(), applicants = List<Applicant>()
   (applicant_count, club_count) = (15 + rng.below(10), 3 + rng.below(4))
+  groups = List.filled_by(rng.below(4), at => "G{at}")
   for at in 0..club_count {
-    listed = shuffled(edit rng, applicant_count)
+    children = shuffled(edit rng, applicant_count)
+    var listed: List<Priority> = children[..rng.below(applicant_count + 1)].map(who => :child(who))
+    for group in 0..groups.size {
+      if rng.below(2) == 0 {
+        listed.insert(rng.below(min(listed.size, 4) + 1), :group(group))
+      }
+    }
+
     capacity = rng.below(if at == 0 { 9 } else { 4 })
-    children = listed[..rng.below(applicant_count + 1)]
-    clubs.push(Club.listing("C{at}", capacity, children.map(who => :child(who))))
+    clubs.push(Club.listing("C{at}", capacity, listed))
   }
 
   for at in 0..applicant_count {
     ranking = shuffled(edit rng, club_count)
     applicants.push(Applicant { name: "A{at}", choices: ranking[..1 + rng.below(club_count)] })
+    for group in 0..groups.size {
+      if rng.below(2) == 0 { applicants[at].groups.push(group) }
+    }
   }
 
-  School { title: "Sample", applicants, clubs }
+  School { title: "Sample", applicants, clubs, groups }
+}
+
+// Everyone, in the club's order. Each entry in turn adds those whom it covers, and the rest follow.
+pub fn model_order(school: School, club: Club) -> List<Size> {
+  everyone: List<Size> = List.filled_by(school.applicants.size, who => who)
+  var order = List<Size>()
+  for entry in club.priorities {
+    for who in everyone {
+      if entry == :child(who)
+          or school.applicants[who].groups.any(group => entry == :group(group)) {
+        order.push_unique(who)
+      }
+    }
+  }
+
+  for who in everyone { order.push_unique(who) }
+  order
 }
 
 // Plays the rounds as the textbook does: each club pools its holders and newcomers, and keeps the
@@ -73,7 +126,7 @@ pub fn model_rounds(school: School) -> List<List<List<Size>>> {
 
     if pools == before { return rounds }
     for at, club in school.clubs {
-      pools[at].sort_by(who => club.priorities.find(:child(who)) else (100 + who))
+      pools[at] = model_order(school, club).filter(who => pools[at].has(who))
       pools[at].truncate(club.capacity)
     }
 

@@ -1,21 +1,22 @@
 // Reads the organizer's file, whose lines may come in any order:
 //
 //     title: Maple Street School
-//     club Chess, 2 seats: Ben, Ada
+//     group Year 6: Ada, Ben
+//     club Chess, 2 seats: Ben, Year 6
 //     applicant Ada: Chess, Drama
 import unicode
 import ./direction
 import ./names
-import ./school { Applicant, Club, School }
+import ./school { Applicant, Club, Priority, School }
 
 pub data Mistake { line: Int, message: Text }
 
 const default_title = "Who gets which spot"
 
-// A club's line or an applicant's, with the names in its list not yet looked up.
+// A line that has a name and a list, with the names in its list not yet looked up.
 data Entry { line: Int, name: Text, listed: List<Text> }
 
-// The clubs, or the applicants.
+// All the lines of one kind, such as the clubs.
 type Register { kind: Text, entries: List<Entry> = [], positions: Map<Text, Size> = Map() }
   claim every at, entry in @entries { @positions.get(names.key(entry.name)) == at }
 
@@ -39,18 +40,55 @@ fn Register.add(edit self, line: Int, name: Str, list: Str) {
   @entries.push(entry)
 }
 
-// Finds everything that an entry of the other register lists.
-fn Register.look_up(self, entry: Entry) -> List<Size> {
-  var found = Set<Size>()
-  for name in entry.listed {
-    position = @positions.get(names.key(name))
-      else fail Mistake { line: entry.line, message: "there is no {@kind} named \"{name}\"" }
-    if not found.add(position) {
-      fail Mistake { line: entry.line, message: "\"{name}\" is in this list twice" }
+fn Register.find(self, name: Str) -> Size? { @positions.get(names.key(name)) }
+
+// `line` is where the name is used.
+fn Register.look_up(self, line: Int, name: Str) -> Size {
+  @find(name) else fail Mistake { line, message: "there is no {@kind} named \"{name}\"" }
+}
+
+// Finds everything that the entry lists.
+fn Entry.resolve<T: Key + Copy>(self, look_up: fn(Str) -> T fails Mistake) -> List<T> {
+  var found = Set<T>()
+  for name in @listed {
+    if not found.add(look_up(name)) {
+      fail Mistake { line: @line, message: "\"{name}\" is in this list twice" }
     }
   }
 
   found.keys()
+}
+
+// Which groups each applicant is in.
+fn read_memberships(groups: Register, applicants: Register) -> List<List<Size>> {
+  for entry in groups.entries {
+    namesake = applicants.entries[applicants.find(entry.name) else continue]
+    fail Mistake {
+      line: entry.line,
+      message: "the group \"{entry.name}\" has the name of the applicant on line {namesake.line}",
+    }
+  }
+
+  var memberships = List.filled(applicants.entries.size, List<Size>())
+  for group, entry in groups.entries {
+    members = entry.resolve(name => {
+      if groups.find(name) is none { return applicants.look_up(entry.line, name) }
+      fail Mistake { line: entry.line, message: "a group can't list the group \"{name}\"" }
+    })
+
+    for member in members { memberships[member].push(group) }
+  }
+
+  memberships
+}
+
+fn read_priorities(club: Entry, groups: Register, applicants: Register) -> List<Priority> {
+  club.resolve(name => {
+    if applicants.find(name) is some(child) { return Priority.child(child) }
+    if groups.find(name) is some(group) { return Priority.group(group) }
+    kind = if groups.entries.is_empty() { "applicant" } else { "applicant or group" }
+    fail Mistake { line: club.line, message: "there is no {kind} named \"{name}\"" }
+  })
 }
 
 fn read_words(line: Int, text: Str) -> Text {
@@ -101,6 +139,7 @@ pub fn parse(text: Str) -> School {
 
   var title: Text? = none, capacities = List<Size>()
   var clubs = Register { kind: "club" }, applicants = Register { kind: "applicant" }
+  var groups = Register { kind: "group" }
   for index, raw in text.trim_prefix("\u{feff}").lines() {
     line = index + 1
     content = unicode.trim(raw)
@@ -131,24 +170,27 @@ pub fn parse(text: Str) -> School {
         capacities.push(capacity)
       }
       "applicant" => applicants.add(line, subject, rest)
-      else => fail Mistake { line, message: "a line has to start with club, applicant, title or #" }
+      "group" => groups.add(line, subject, rest)
+      else => fail Mistake {
+        line,
+        message: "a line has to start with club, applicant, group, title or #",
+      }
     }
   }
 
+  memberships = read_memberships(groups, applicants)
   school = School {
     title: title else default_title,
-    applicants: applicants.entries.map(entry => Applicant {
-      name: entry.name,
-      choices: clubs.look_up(entry),
+    applicants: List.filled_by(applicants.entries.size, at => {
+      entry = applicants.entries[at]
+      choices = entry.resolve(name => clubs.look_up(entry.line, name))
+      Applicant { name: entry.name, choices, groups: memberships[at] }
     }),
     clubs: List.filled_by(capacities.size, at => {
       entry = clubs.entries[at]
-      Club.listing(
-        entry.name,
-        capacities[at],
-        applicants.look_up(entry).map(child => :child(child)),
-      )
+      Club.listing(entry.name, capacities[at], read_priorities(entry, groups, applicants))
     }),
+    groups: groups.entries.map(entry => entry.name),
   }
 
   prove every at, club in school.clubs { club.name == clubs.entries[at].name }

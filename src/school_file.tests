@@ -34,7 +34,7 @@ fn complaint(text: Str) -> Text {
 
 test "each mistake is reported with its line" {
   expect complaint("\napplicant Ada") == "2: this line needs a colon"
-  expect complaint("pupil Ada:") == "1: a line has to start with club, applicant, title or #"
+  expect complaint("pupil Ada:") == "1: a line has to start with club, applicant, group, title or #"
   expect complaint("title: a\ntitle: b") == "2: there is already a title"
   expect complaint("applicant :") == "1: a name is missing"
   expect complaint("club Go, 1 seat:\napplicant Ada: Go,") == "2: a name is missing"
@@ -47,6 +47,38 @@ test "each mistake is reported with its line" {
   expect complaint("club Go, 1 seat: Ada") == `1: there is no applicant named "Ada"`
   expect complaint("club Go, 1 seat:\napplicant Ada: Go, go") == `2: "go" is in this list twice`
   expect complaint("club Go, 1 seat: Ada, Ada\napplicant Ada:") == `1: "Ada" is in this list twice`
+}
+
+test "a group may come anywhere, be empty, share a child or have a club's name" {
+  school = parse("""
+    club Art, 1 seat: year  6, Ada, ART
+    Group Year 6: ben, Ada
+    applicant Ada:
+    applicant Ben:
+    group Art: Ben
+    group Returning:
+    """)
+  expect school.groups == ["Year 6", "Art", "Returning"]
+  expect school.applicants.map(applicant => applicant.groups) == [[0], [0, 1]]
+  expect school.clubs[0].priorities == [:group(0), :child(0), :group(1)]
+}
+
+test "each mistake about a group is reported with its line" {
+  (lines, expected) = each(
+    ("group :", "3: a name is missing"),
+    ("group Year 5, 6:", `3: the name "Year 5, 6" can't have a comma or a colon`),
+    ("group YEAR 6:", `3: the group "YEAR 6" is already on line 2`),
+    ("group ada:", `3: the group "ada" has the name of the applicant on line 1`),
+    ("applicant Year 6:", `2: the group "Year 6" has the name of the applicant on line 3`),
+    ("group All: Year 6", `3: a group can't list the group "Year 6"`),
+    ("group All: All", `3: a group can't list the group "All"`),
+    ("group All: Ben", `3: there is no applicant named "Ben"`),
+    ("group All: Ada, ada", `3: "ada" is in this list twice`),
+    ("club Go, 1 seat: Year 5", `3: there is no applicant or group named "Year 5"`),
+    ("club Go, 1 seat: Year 6, Ada, year 6", `3: "year 6" is in this list twice`),
+    ("applicant Ben: Year 6", `3: there is no club named "Year 6"`),
+  )
+  expect complaint("applicant Ada:\ngroup Year 6: Ada\n{lines}") == expected
 }
 
 test "a direction mark is dropped from a name, but other control characters are mistakes" {
@@ -88,6 +120,11 @@ fn lines_with(school: School, mention: fn(Str) -> Text) -> List<Text> {
   for applicant in school.applicants {
     list = applicant.choices.map(club => mention(school.clubs[club].name))
     lines.push("applicant {applicant.name}: {list.join(", ")}")
+  }
+
+  for at, group in school.groups {
+    members = school.applicants.filter(applicant => applicant.groups.has(at))
+    lines.push("group {group}: {members.map(member => mention(member.name)).join(", ")}")
   }
 
   lines
@@ -138,7 +175,7 @@ fn disguised(edit rng: random.Rng, name: Str) -> Text {
   text
 }
 
-test "whatever is hidden in a name, it means the same child or club" (seed: u32) {
+test "whatever is hidden in a name, it means the same child, club or group" (seed: u32) {
   var rng = random.new(seed)
   school = samples.busy_school(seed)
   text = lines_with(school, name => disguised(edit rng, name)).join("\n")
@@ -147,6 +184,7 @@ test "whatever is hidden in a name, it means the same child or club" (seed: u32)
   (lines, message) = each(
     ("applicant {child}:", "is already on line"),
     ("club {club}, 1 seat:", "is already on line"),
+    ("group {child}:", "has the name of the applicant"),
     ("applicant New: C1, {club}", "is in this list twice"),
     ("club New, 1 seat: {child}, A1", "is in this list twice"),
     ("applicant {disguised(edit rng, "")}:", "a name is missing"),
