@@ -136,7 +136,8 @@ fn Choreography.act_out(edit self, event: Event, index: Int, count: Int, beat: B
       newcomer.step(@yard.seat(plot, seat), beat.answer, :cheering)
       newcomer.poses.push(Key { time: beat.end, value: :sitting })
     }
-    :full(_) | :no_seats => newcomer.poses.push(Key { time: beat.answer, value: :refused })
+    :full(_) | :no_seats | :closed =>
+      newcomer.poses.push(Key { time: beat.answer, value: :refused })
   }
 
   // The two change places, which shows who took whose seat.

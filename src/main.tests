@@ -133,6 +133,46 @@ test "a reason names the group that a rank comes from" with scenarios {
   })
 }
 
+test "a closed club refuses a child, whatever its seats and priorities" with scenarios {
+  school = """
+    group Year 4: Ada
+    group Year 5: Chloe
+    group Year 6: Ben
+    limit Chess: Year 5, Year 6
+    limit Gym: Year 6
+    limit Choir: Year 4
+    club Chess, 3 seats: Ada
+    club Gym, 0 seats:
+    club Choir, 0 seats:
+    club Art, 1 seat: Year 5
+    applicant Ada: Chess, Gym, Choir, Art
+    applicant Ben: Chess
+    applicant Chloe: Art
+    """
+  expected = """
+    Ada asks for Chess, then Gym, then Choir, then Art.
+    Round 1: Ada tries Chess (1st choice) and is refused, since it's only for Year 5 and Year 6.
+    Round 2: Ada tries Gym (2nd choice) and is refused, since it's only for Year 6.
+    Round 3: Ada tries Choir (3rd choice) and is refused, since it has no seats.
+    Round 4: Ada tries Art (4th choice) and is refused, since Chloe has its only seat. Art ranks Chloe 1st (Year 5), and doesn't list Ada.
+    Ada has no choices left, and gets no place.
+    Art ends with Chloe, who is ahead of Ada there.
+
+    """
+  with_school(school, () => {
+    expect run_command("story school Ada") == CommandResult { stdout: expected }
+  })
+}
+
+test "a limit that lists a child is a mistake" with scenarios {
+  school =
+    "club Chess, 1 seat:\napplicant Ada: Chess\ngroup Year 6: Ada\nlimit Chess: Year 6, Ada\n"
+  message = "spots: line 4: a limit can't list the applicant \"Ada\"\n"
+  with_school(school, () => {
+    expect run_command("result school") == CommandResult { exit_code: 1, stderr: message }
+  })
+}
+
 const pictures: List<(Text, Text)> = [
   ("matching.svg", "animate small"),
   ("replay-1-ada.svg", "replay small Ada"),

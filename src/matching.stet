@@ -11,6 +11,7 @@ pub type Answer =
   | held_instead_of(seat: Size, bumped: Size)
   | full(last_holder: Size)  // Even the lowest of its holders comes first.
   | no_seats
+  | closed  // The club's limit leaves them out.
 
 // One applicant's try at one club. `choice` is the club's position in their ranking, from 0.
 pub data Event { round: Int, applicant: Size, choice: Size, club: Size, answer: Answer }
@@ -34,7 +35,7 @@ pub fn Event.turned_away(self) -> Size? {
   match @answer {
     :held(_) => none
     :held_instead_of(_, bumped) => bumped
-    :full(_) | :no_seats => @applicant
+    :full(_) | :no_seats | :closed => @applicant
   }
 }
 
@@ -81,6 +82,7 @@ fn answer_for(school: School, club: Club, bench: [Size], applicant: Size) -> Ans
   proved require every holder in bench { holder < school.applicants.size }
   claim promises.is_true_answer(school, club, bench, applicant, result)
 
+  if not school.is_open(club, applicant) { return :closed }
   if bench.size < club.capacity { return :held(bench.size) }
   if bench.is_empty() { return :no_seats }
   seat = lowest_seat(school, club, bench)
@@ -136,7 +138,7 @@ fn State.try_next_choice(edit self, school: School, applicant: Size, round: Int)
       @progress[applicant].seat = seat
       @progress[bumped] = Progress { choice: @progress[bumped].choice + 1 }
     }
-    :full(_) | :no_seats => @progress[applicant].choice += 1
+    :full(_) | :no_seats | :closed => @progress[applicant].choice += 1
   }
 
   @events.push(Event { round, applicant, choice, club, answer })
@@ -189,6 +191,7 @@ pub fn run(school: School) -> Run {
   claim promises.is_within_capacity(school, result.benches)
   claim promises.nobody_sits_twice(result.benches)
   claim promises.places_were_asked_for(school, result.benches)
+  claim promises.no_closed_club_holds(school, result.events, result.benches)
   claim promises.is_stable(school, result.benches)
   claim promises.is_true_history(school, result.events)
   claim promises.history_explains(school, result.events, result.benches)

@@ -44,7 +44,7 @@ fn every_outcome(school: School) -> List<List<Int>> {
   outcomes
 }
 
-// `orders` has everyone in each club's order.
+// `orders` has everyone whom each club is open to, in its order.
 fn is_fair(school: School, orders: [List<Size>], outcome: [Int]) -> Bool {
   for at, club in school.clubs {
     var kept = List<Size>()
@@ -52,11 +52,11 @@ fn is_fair(school: School, orders: [List<Size>], outcome: [Int]) -> Bool {
       if applicant.choices.get(outcome[who]) == at { kept.push(who) }
     }
 
-    if kept.size > club.capacity { return false }
+    if kept.size > club.capacity or not kept.all(who => orders[at].has(who)) { return false }
     for who, applicant in school.applicants {
       if not applicant.choices[..outcome[who]].has(at) { continue }
+      position = orders[at].find(who) else continue
       if kept.size < club.capacity { return false }
-      position = orders[at].find(who) else panic("everyone is in the order")
       if kept.any(other => orders[at][position..].has(other)) { return false }
     }
   }
@@ -90,7 +90,7 @@ test "whoever is held or named in a round keeps the seat to the round's end" (sk
       match event.answer {
         :held(_) | :held_instead_of(_, _) => expect not released.has(event.applicant)
         :full(holder) => expect not released.has(holder)
-        :no_seats => {}
+        :no_seats | :closed => {}
       }
     }
   }

@@ -86,14 +86,18 @@ fn caption(school: School, event: Event) -> Note {
     :full(holder) =>
       Note(:refused, "{club} refuses {name}: {school.applicants[holder].name} has the last seat.")
     :no_seats => Note(:refused, "{club} refuses {name}: it has no seats.")
+    :closed => {
+      groups = school.limit_names(school.clubs[event.club])
+      Note(:refused, "{club} refuses {name}: it's only for {groups}.")
+    }
   }
 }
 
 // A crowded round may not fit, so the bumps come first and the free seats last.
 table interest(answer: Answer) -> Int {
-  :held_instead_of(_, _) => 0
-  :full(_) or :no_seats  => 1
-  :held(_)               => 2
+  :held_instead_of(_, _)           => 0
+  :full(_) or :no_seats or :closed => 1
+  :held(_)                         => 2
 }
 
 fn round_page(school: School, timeline: Timeline, beat: Beat, height: Int) -> Html {

@@ -6,9 +6,13 @@ test "each answer has its caption" {
     club Art, 1 seat: Ben
     club Band, 1 seat: Ada
     club Chess, 0 seats:
+    club Drama, 1 seat:
+    limit Drama: Year 6, Year 5
+    group Year 5: Ben
+    group Year 6:
     applicant Ada: Art, Band
     applicant Ben: Art
-    applicant Cy: Band, Chess
+    applicant Cy: Band, Chess, Drama
     """)
   notes = matching.run(school).events.map(event => caption(school, event))
   expect notes.map(note => (note.badge, note.lines.join(" "))) == [
@@ -17,6 +21,7 @@ test "each answer has its caption" {
     (:held, "Band holds a free seat for Cy."),
     (:bumped, "Ada bumps Cy from Band."),
     (:refused, "Chess refuses Cy: it has no seats."),
+    (:refused, "Drama refuses Cy: it's only for Year 6 and Year 5."),
   ]
 }
 

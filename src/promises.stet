@@ -13,6 +13,11 @@ pub spec fn covers(school: School, entry: Priority, applicant: Size) -> Bool {
   }
 }
 
+// A limited club is open only to children in at least one of its limit's groups.
+pub spec fn is_open(school: School, club: Club, applicant: Size) -> Bool {
+  club.limit.is_empty() or any group in club.limit { is_member(school, applicant, group) }
+}
+
 // Each entry is one rank, and a child has the first entry that covers them.
 pub spec fn rank(school: School, club: Club, applicant: Size) -> Int? {
   club.priorities.find_where(entry => covers(school, entry, applicant))
@@ -55,10 +60,28 @@ pub spec fn places_were_asked_for(school: School, benches: [List<Size>]) -> Bool
   }
 }
 
-// The club has no room, and ranks everyone on its bench above the applicant.
-pub spec fn is_out_of_reach(school: School, club: Club, bench: [Size], applicant: Size) -> Bool {
+// Not at the end, and not for a single round on the way there.
+pub spec fn no_closed_club_holds(school: School, events: [Event], benches: [List<Size>]) -> Bool {
+  benches.size == school.clubs.size
+    and (every at, club in school.clubs {
+      every holder in benches[at] { is_open(school, club, holder) }
+    })
+    and every event in events {
+      if event.answer is :held(_) | :held_instead_of(_, _) {
+        event.club < school.clubs.size
+          and is_open(school, school.clubs[event.club], event.applicant)
+      }
+    }
+}
+
+// The club has no room, and puts everyone on its bench above the applicant.
+pub spec fn is_full_for(school: School, club: Club, bench: [Size], applicant: Size) -> Bool {
   bench.size == club.capacity
     and every holder in bench { is_ahead(school, club, holder, applicant) }
+}
+
+pub spec fn is_out_of_reach(school: School, club: Club, bench: [Size], applicant: Size) -> Bool {
+  not is_open(school, club, applicant) or is_full_for(school, club, bench, applicant)
 }
 
 // For each club that an applicant ranked, they have a place there or at one that they like better,
@@ -86,15 +109,17 @@ pub spec fn is_true_answer(
   applicant: Size,
   answer: Answer,
 ) -> Bool {
+  if not is_open(school, club, applicant) { return answer is :closed }
   match answer {
+    :closed => false
     :held(seat) => seat == bench.size and bench.size < club.capacity
     :held_instead_of(seat, bumped) => bench.size == club.capacity
       and seat < bench.size
       and bench[seat] == bumped
       and is_lowest(school, club, bench, bumped)
       and is_ahead(school, club, applicant, bumped)
-    :full(last_holder) => is_out_of_reach(school, club, bench, applicant)
-      and is_lowest(school, club, bench, last_holder)
+    :full(last_holder) =>
+      is_full_for(school, club, bench, applicant) and is_lowest(school, club, bench, last_holder)
     :no_seats => club.capacity == 0
   }
 }
@@ -113,7 +138,7 @@ pub spec fn bench_after(events: [Event], club: Int) -> [Size] {
 
 pub spec fn turns_away(event: Event, applicant: Int) -> Bool {
   (event.answer is :held_instead_of(_, bumped) and bumped == applicant)
-    or (event.answer is :full(_) | :no_seats and event.applicant == applicant)
+    or (event.answer is :full(_) | :no_seats | :closed and event.applicant == applicant)
 }
 
 pub spec fn refusal_count(events: [Event], applicant: Int) -> Int {
@@ -200,7 +225,7 @@ spec fn names_as_holder(event: Event, applicant: Size) -> Bool {
   match event.answer {
     :held(_) | :held_instead_of(_, _) => applicant == event.applicant
     :full(last_holder) => applicant == last_holder
-    :no_seats => false
+    :no_seats | :closed => false
   }
 }
 
@@ -232,7 +257,9 @@ pub spec fn is_true_run(school: School, run: Run) -> Bool {
 // The part of an event's truth that can be seen without the bench.
 pub spec fn follows_priorities(school: School, event: Event) -> Bool {
   club = school.clubs.get(event.club) else return false
+  if not is_open(school, club, event.applicant) { return event.answer is :closed }
   match event.answer {
+    :closed => false
     :held(_) => true
     :held_instead_of(_, bumped) => is_ahead(school, club, event.applicant, bumped)
     :full(last_holder) => is_ahead(school, club, last_holder, event.applicant)

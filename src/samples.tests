@@ -12,6 +12,7 @@ pub data Sketch {
   rankings: List<List<Few>>,
   clubs: List<(Seats, List<Pick>)>,
   groups: List<List<Few>>,
+  limits: List<List<Few>>,
 }
 
 fn distinct_below(picks: [Few], limit: Size) -> List<Size> {
@@ -41,8 +42,10 @@ pub fn Sketch.school(self) -> School {
   rankings = @rankings.first_items(6)
   var clubs = List<Club>(), applicants = List<Applicant>(), groups = List<Text>()
   for at, (capacity, picks) in @clubs.first_items(4) {
-    priorities = priorities_from(picks, rankings.size, min(@groups.size, 3))
-    clubs.push(Club.listing("C{at}", capacity, priorities))
+    group_count = min(@groups.size, 3)
+    priorities = priorities_from(picks, rankings.size, group_count)
+    limit = distinct_below(@limits.get(at) else [], group_count)
+    clubs.push(Club.listing("C{at}", capacity, priorities, limit))
   }
 
   for at, ranking in rankings {
@@ -78,8 +81,10 @@ pub fn busy_school(seed: u32) -> School {
       }
     }
 
+    limit_size = if rng.below(3) == 0 { rng.below(groups.size + 1) } else { 0 }
+    limit = shuffled(edit rng, groups.size)[..limit_size]
     capacity = rng.below(if at == 0 { 9 } else { 4 })
-    clubs.push(Club.listing("C{at}", capacity, listed))
+    clubs.push(Club.listing("C{at}", capacity, listed, limit))
   }
 
   for at in 0..applicant_count {
@@ -93,9 +98,14 @@ pub fn busy_school(seed: u32) -> School {
   School { title: "Sample", applicants, clubs, groups }
 }
 
-// Everyone, in the club's order. Each entry in turn adds those whom it covers, and the rest follow.
+// Everyone whom the club is open to, in its order. Each entry in turn adds those whom it covers,
+// and the rest follow.
 pub fn model_order(school: School, club: Club) -> List<Size> {
-  everyone: List<Size> = List.filled_by(school.applicants.size, who => who)
+  var everyone: List<Size> = List.filled_by(school.applicants.size, who => who)
+  if not club.limit.is_empty() {
+    everyone.retain(who => Set.of(school.applicants[who].groups).has_any(Set.of(club.limit)))
+  }
+
   var order = List<Size>()
   for entry in club.priorities {
     for who in everyone {

@@ -1,6 +1,6 @@
 // What the organizer supplies: the applicants with their rankings and groups, and the clubs with
-// their capacities and priorities. Applicants, clubs and groups are known by their positions in the
-// three lists.
+// their capacities, priorities and limits. Applicants, clubs and groups are known by their
+// positions in the three lists.
 import ./direction
 import ./promises
 import ./wording
@@ -19,6 +19,7 @@ pub type Club {
   pub readonly name: Text,
   pub readonly capacity: Size,
   pub readonly priorities: List<Priority>,  // with the highest first
+  pub readonly limit: List<Size>,           // the groups that it's only for, if there are any
   positions: Map<Priority, Size>,           // where each of those first appears
 }
   claim every entry, position in @positions { @priorities.get(position) == entry }
@@ -60,6 +61,7 @@ pub fn School.for_display(self) -> School {
     result.clubs[at].name == direction.closed(club.name)
       and result.clubs[at].capacity == club.capacity
       and result.clubs[at].priorities == club.priorities
+      and result.clubs[at].limit == club.limit
   }
 
   claim result.groups.size == @groups.size
@@ -73,15 +75,30 @@ pub fn School.for_display(self) -> School {
   }
 }
 
-pub fn Club.listing(name: Str, capacity: Size, priorities: [Priority]) -> Club {
+pub fn Club.listing(name: Str, capacity: Size, priorities: [Priority], limit: [Size] = []) -> Club {
   claim result.name == name and result.capacity == capacity and result.priorities == priorities
+  claim result.limit == limit
 
   var positions = Map<Priority, Size>()
   for position, entry in priorities {
     if not positions.has(entry) { positions[entry] = position }
   }
 
-  Club { name, capacity, priorities, positions }
+  Club { name, capacity, priorities, limit, positions }
+}
+
+pub fn School.is_open(self, club: Club, applicant: Size) -> Bool {
+  require applicant < @applicants.size
+  claim result == promises.is_open(self, club, applicant)
+
+  club.limit.is_empty() or club.limit.any(group => @applicants[applicant].groups.has(group))
+}
+
+// Whom a limited club is for, such as "Year 5 and Year 6".
+pub fn School.limit_names(self, club: Club) -> Text {
+  claim result == wording.limit_names(self, club)
+
+  words.series(club.limit.map(group => @groups[group]))
 }
 
 // The position of the first entry that covers the applicant, or none if the club doesn't list them.

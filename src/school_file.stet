@@ -3,6 +3,7 @@
 //     title: Maple Street School
 //     group Year 6: Ada, Ben
 //     club Chess, 2 seats: Ben, Year 6
+//     limit Chess: Year 6
 //     applicant Ada: Chess, Drama
 import unicode
 import ./direction
@@ -91,6 +92,29 @@ fn read_priorities(club: Entry, groups: Register, applicants: Register) -> List<
   })
 }
 
+// Which groups each club is limited to.
+fn read_limits(
+  limits: Register,
+  clubs: Register,
+  groups: Register,
+  applicants: Register,
+) -> List<List<Size>> {
+  var found = List.filled(clubs.entries.size, List<Size>())
+  for entry in limits.entries {
+    club = clubs.look_up(entry.line, entry.name)
+    if entry.listed.is_empty() {
+      fail Mistake { line: entry.line, message: "a limit needs a group" }
+    }
+
+    found[club] = entry.resolve(name => {
+      if applicants.find(name) is none { return groups.look_up(entry.line, name) }
+      fail Mistake { line: entry.line, message: "a limit can't list the applicant \"{name}\"" }
+    })
+  }
+
+  found
+}
+
 fn read_words(line: Int, text: Str) -> Text {
   words = unicode.words(text).join(" ")
   if words.char_list().any(char => char.is_unsafe_to_print()) {
@@ -139,7 +163,7 @@ pub fn parse(text: Str) -> School {
 
   var title: Text? = none, capacities = List<Size>()
   var clubs = Register { kind: "club" }, applicants = Register { kind: "applicant" }
-  var groups = Register { kind: "group" }
+  var groups = Register { kind: "group" }, limits = Register { kind: "limit for" }
   for index, raw in text.trim_prefix("\u{feff}").lines() {
     line = index + 1
     content = unicode.trim(raw)
@@ -171,14 +195,16 @@ pub fn parse(text: Str) -> School {
       }
       "applicant" => applicants.add(line, subject, rest)
       "group" => groups.add(line, subject, rest)
+      "limit" => limits.add(line, subject, rest)
       else => fail Mistake {
         line,
-        message: "a line has to start with club, applicant, group, title or #",
+        message: "a line has to start with club, applicant, group, limit, title or #",
       }
     }
   }
 
   memberships = read_memberships(groups, applicants)
+  limit_groups = read_limits(limits, clubs, groups, applicants)
   school = School {
     title: title else default_title,
     applicants: List.filled_by(applicants.entries.size, at => {
@@ -188,7 +214,12 @@ pub fn parse(text: Str) -> School {
     }),
     clubs: List.filled_by(capacities.size, at => {
       entry = clubs.entries[at]
-      Club.listing(entry.name, capacities[at], read_priorities(entry, groups, applicants))
+      Club.listing(
+        entry.name,
+        capacities[at],
+        read_priorities(entry, groups, applicants),
+        limit_groups[at],
+      )
     }),
     groups: groups.entries.map(entry => entry.name),
   }

@@ -34,7 +34,8 @@ fn complaint(text: Str) -> Text {
 
 test "each mistake is reported with its line" {
   expect complaint("\napplicant Ada") == "2: this line needs a colon"
-  expect complaint("pupil Ada:") == "1: a line has to start with club, applicant, group, title or #"
+  expect complaint("pupil Ada:")
+    == "1: a line has to start with club, applicant, group, limit, title or #"
   expect complaint("title: a\ntitle: b") == "2: there is already a title"
   expect complaint("applicant :") == "1: a name is missing"
   expect complaint("club Go, 1 seat:\napplicant Ada: Go,") == "2: a name is missing"
@@ -81,6 +82,19 @@ test "each mistake about a group is reported with its line" {
   expect complaint("applicant Ada:\ngroup Year 6: Ada\n{lines}") == expected
 }
 
+test "each mistake about a limit is reported with its line" {
+  (lines, expected) = each(
+    ("limit : Year 6", "4: a name is missing"),
+    ("limit Go:", "4: a limit needs a group"),
+    ("limit Go: Year 6, Ada", `4: a limit can't list the applicant "Ada"`),
+    ("limit Go: Year 5", `4: there is no group named "Year 5"`),
+    ("limit Go: Year 6, year 6", `4: "year 6" is in this list twice`),
+    ("limit Art: Year 6", `4: there is no club named "Art"`),
+    ("limit Go: Year 6\nlimit GO: Year 6", `5: the limit for "GO" is already on line 4`),
+  )
+  expect complaint("club Go, 1 seat:\napplicant Ada: Go\ngroup Year 6: Ada\n{lines}") == expected
+}
+
 test "a direction mark is dropped from a name, but other control characters are mistakes" {
   mark = each("\u{200e}", "\u{200f}", "\u{61c}")
   school = parse("club {mark}Go, 1 seat:\napplicant A{mark}da {mark} Lee {mark}:")
@@ -115,6 +129,8 @@ fn lines_with(school: School, mention: fn(Str) -> Text) -> List<Text> {
   for club in school.clubs {
     list = club.priorities.map(entry => mention(school.entry_name(entry)))
     lines.push("club {club.name}, {club.capacity} seats: {list.join(", ")}")
+    limit = club.limit.map(group => mention(school.groups[group]))
+    if not limit.is_empty() { lines.push("limit {mention(club.name)}: {limit.join(", ")}") }
   }
 
   for applicant in school.applicants {

@@ -98,6 +98,7 @@ fn explain(school: School, event: Event, hero: Size) -> Text {
       "{tries} and is refused, since {school.applicants[holder].name} has {seat}. {why}"
     }
     :no_seats => "{tries} and is refused, since it has no seats."
+    :closed => "{tries} and is refused, since it's only for {school.limit_names(club)}."
   }
 }
 
@@ -112,7 +113,7 @@ fn verdict(school: School, run: Run, hero: Size) -> Text {
 }
 
 fn members_line(school: School, club: Club, bench: [Size], hero: Size) -> Text {
-  proved require not bench.is_empty() and promises.is_out_of_reach(school, club, bench, hero)
+  proved require not bench.is_empty() and promises.is_full_for(school, club, bench, hero)
   claim wording.true_members_line(school, club, bench, hero) is some(line) and result == line
 
   members = if bench.size <= most_names {
@@ -133,13 +134,17 @@ fn members_line(school: School, club: Club, bench: [Size], hero: Size) -> Text {
 }
 
 // Whoever took a seat may have lost it later, so this says who has each missed club in the end.
+// A closed club's members had nothing to do with the refusal, so it gets no line.
 fn ending(school: School, run: Run, hero: Size) -> List<Text> {
   proved require promises.is_true_run(school, run)
   claim wording.is_true_ending(school, run, hero, result)
 
   choices = school.applicants[hero].choices
   missed = choices[..run.choice_won(school, hero) else choices.size]
-  with_members = missed.filter(club => not run.benches[club].is_empty())
+  with_members = missed.filter(club => {
+    school.is_open(school.clubs[club], hero) and not run.benches[club].is_empty()
+  })
+
   [verdict(school, run, hero)]
     + with_members.map(club => members_line(school, school.clubs[club], run.benches[club], hero))
 }

@@ -72,11 +72,18 @@ fn check_against_textbook(school: School) {
   rounds = samples.model_rounds(school)
   for hero, applicant in school.applicants {
     var missed = List<Size>()
-    for Chapter { event, text } in tell(school, run, hero).chapters {
+    story = tell(school, run, hero)
+    for Chapter { event, text } in story.chapters {
       before = rounds[event.round - 1][event.club]
       after = rounds[event.round][event.club]
       expect text.contains("C{event.club}")
-      if text.contains("and bumps A{hero}") {
+      club = school.clubs[event.club]
+      if not samples.model_order(school, club).has(hero) {
+        groups = club.limit.map(group => "G{group}")
+        expect text.ends_with("is refused, since it's only for {words.series(groups)}.")
+        expect not story.ending.any(line => line.starts_with("{club.name} "))
+        missed.push(event.club)
+      } else if text.contains("and bumps A{hero}") {
         expect before.has(hero) and not after.has(hero)
         expect after.any(
           taker => not before.has(taker) and text.contains("A{taker} takes the seat.")
@@ -126,6 +133,7 @@ test "what a chapter says about a club's room is what the replay shows" (seed: u
         ("the last of its", ends_full),
         ("its only seat", ends_full and capacity == 1),
         ("no seats", capacity == 0),
+        ("only for", not samples.model_order(school, school.clubs[event.club]).has(hero)),
       ]
       expect phrases.any(((phrase, _)) => text.contains(phrase))
       for (phrase, is_so) in phrases { expect is_so or not text.contains(phrase) }

@@ -33,6 +33,10 @@ spec fn group_name(school: School, group: Size) -> Text {
   if group < school.groups.size { school.groups[group] } else { "" }
 }
 
+pub spec fn limit_names(school: School, club: Club) -> [u8] {
+  in_series(club.limit.map(group => group_name(school, group)))
+}
+
 // A rank that comes from a group is followed by the group's name.
 pub spec fn rank_name(school: School, club: Club, rank: Int) -> Text {
   if club.priorities.get(rank) is some(:group(group)) {
@@ -67,11 +71,16 @@ pub spec fn true_reason(school: School, club: Club, winner: Size, loser: Size) -
 }
 
 // What the hero's story says of the event, or none if no true reason can be given for it.
-pub spec fn true_chapter(school: School, event: Event, hero: Size) -> Text? {
+pub spec fn true_chapter(school: School, event: Event, hero: Size) -> [u8]? {
   club = try school.clubs.get(event.club)
   name = name_of(school, event.applicant)
   tries = "{name} tries {club.name} ({nth(event.choice)} choice)"
+
+  // A limit comes before any other reason.
+  if promises.is_open(school, club, event.applicant) == (event.answer is :closed) { return none }
   match event.answer {
+    :closed =>
+      "{tries} and is refused, since it's only for ".bytes + limit_names(school, club) + "."
     :held(_) => "{tries}. It has a free seat, and holds it for {name}."
     :held_instead_of(_, bumped) if bumped == hero => {
       why = try true_reason(school, club, event.applicant, hero)
@@ -123,11 +132,13 @@ pub spec fn true_members_line(school: School, club: Club, bench: [Size], hero: S
   }
 }
 
-// After the verdict, there's a line for each club that turned the hero away and has any seats.
+// After the verdict, there's a line for each club that turned the hero away, if it has any seats
+// and is open to them.
 pub spec fn is_true_ending(school: School, run: Run, hero: Size, lines: [Text]) -> Bool {
   applicant = school.applicants.get(hero) else return false
-  missed = applicant.choices.first_items(promises.refusal_count(run.events, hero))
-    .filter(club => school.clubs[club].capacity > 0)
+  missed = applicant.choices.first_items(promises.refusal_count(run.events, hero)).filter(
+    club => school.clubs[club].capacity > 0 and promises.is_open(school, school.clubs[club], hero)
+  )
   lines.size == missed.size + 1
     and is_true_verdict(school, run, hero, lines[0])
     and every at, club in missed {

@@ -24,6 +24,7 @@ spec fn State.holders_know_their_seats(self, school: School) -> Bool {
       holder = @benches[club][seat]
       holder < @progress.size
         and @progress[holder].seat == seat
+        and promises.is_open(school, school.clubs[club], holder)
         and @progress[holder].choice < school.applicants[holder].choices.size
         and school.applicants[holder].choices[@progress[holder].choice] == club
     }
