@@ -27,11 +27,15 @@ const hair_colors: List<Literal> = [
 
 const hair_styles = 4
 
-// The words on a club's sign. A long `detail` is cut short, but its `ending` is always shown.
-pub data Sign { name: Text, note: Text, detail: Text, ending: Text = "" }
+// The words on a club's sign. A long `detail` is cut short to leave room for its `ending`. A
+// `limit` has a line of its own, so that no detail can push it off.
+pub data Sign { name: Text, note: Text, detail: Text, ending: Text = "", limit: Text? }
 
 const max_sign_cells = 6
 const note_style = Style { size: 12, color: "#fff", anchor: :end }
+const detail_style = Style { size: 11, color: "#fff" }
+const limit_style = Style { size: 11, color: "#fff", is_bold: true }
+const limit_height = 12
 
 fn sign_width(plot_cells: Int) -> Int { min(plot_cells, max_sign_cells) * cell_width }
 
@@ -98,28 +102,37 @@ pub fn ground(yard: Yard, lawn_label: Str) -> Html {
   Html.join(pieces)
 }
 
+// As many words as a small line of the sign has room for.
+fn brief(style: Style, text: Str, sign_width: Int) -> Text {
+  lines = style.wrap(text, sign_width - 36)
+  if lines.size == 1 { lines[0] } else { direction.closed("{lines[0]} …") }
+}
+
 pub fn club(yard: Yard, plot: Plot, number: Size, sign: Sign) -> Html {
   color = club_colors[number % club_colors.size]
   width = sign_width(yard.per_row)
   left = yard.middle(plot) - width / 2
+
+  // A sign with a limit grows upward, into the gap above it.
+  growth = if sign.limit is none { 0 } else { limit_height }
+  top = plot.top + 12 - growth
   space = sign_space(yard.per_row, sign.note)
-  name = space.style.line(sign.name, left + 10, plot.top + 31, space.width)
-  note = note_style.line(
-    sign.note,
-    left + width - 10,
-    plot.top + 30,
-    note_width(yard.per_row, sign.note),
-  )
-  detail_style = Style { size: 11, color: "#fff" }
-  words = detail_style.wrap(sign.detail, width - 36)
-  brief = if words.size == 1 { words[0] } else { direction.closed("{words[0]} …") }
-  detail = detail_style.line(brief + sign.ending, left + 10, plot.top + 48, width - 20)
+  name = space.style.line(sign.name, left + 10, top + 19, space.width)
+  note =
+    note_style.line(sign.note, left + width - 10, top + 18, note_width(yard.per_row, sign.note))
+  words = brief(detail_style, sign.detail, width) + sign.ending
+  detail = detail_style.line(words, left + 10, top + 36, width - 20)
+  limit: Html = match sign.limit {
+    some(text) => limit_style.line(brief(limit_style, text, width), left + 10, top + 50, width - 20)
+    none => ""
+  }
+
   seats: List<Html> = List.filled_by(plot.seats, seat => {
     spot = yard.seat(plot, seat)
     "<use href='#seat' x='{spot.x}' y='{spot.y}'/>"
   })
 
-  "<g class='club' color='{color}'><rect x='{left}' y='{plot.top + 12}' width='{width}' height='44' rx='8' fill='{color}'/>{name}{note}{detail}{seats}</g>\n"
+  "<g class='club' color='{color}'><rect x='{left}' y='{top}' width='{width}' height='{44 + growth}' rx='8' fill='{color}'/>{name}{note}{detail}{limit}{seats}</g>\n"
 }
 
 fn name_tag(label: Label) -> Html {

@@ -55,12 +55,14 @@ pub fn overview(school: School, run: Run, labels: Labels) -> Text {
   frame(school.title, run, dance, scenery, panel.commentary(school, run, dance, timeline_of(dance)))
 }
 
-fn overview_sign(school: School, labels: Labels, club: Size) -> Sign {
-  listed = school.clubs[club].priorities.map(entry => school.entry_name(entry))
+fn overview_sign(school: School, labels: Labels, at: Size) -> Sign {
+  club = school.clubs[at]
+  listed = club.priorities.map(entry => school.entry_name(entry))
   Sign {
-    name: labels.signs[club],
-    note: seats_note(school.clubs[club]),
+    name: labels.signs[at],
+    note: seats_note(club),
     detail: "Priority: {if listed.is_empty() { "sign-up order" } else { listed.join(", ") }}",
+    limit: if club.limit.is_empty() { none } else { "Only for {school.limit_names(club)}" },
   }
 }
 
@@ -96,6 +98,7 @@ fn replay_sign(school: School, labels: Labels, club: Size, hero: Size) -> Sign {
   applicant = school.applicants[hero]
   choice = applicant.choices.find(club) else panic("an applicant only tries their own choices")
   (verb, ending): (Str, Text) = match school.rank(school.clubs[club], hero) {
+    _ if not school.is_open(school.clubs[club], hero) => ("is closed to", "")
     some(rank) => ("ranks", " {school.rank_name(school.clubs[club], rank)}")
     none => ("doesn't list", "")
   }

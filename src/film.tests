@@ -28,6 +28,30 @@ test "a sign names groups, and a replay's keeps the rank however long the group'
   expect replay(school, run, labels, 0).contains(">1st choice, which {detail}")
 }
 
+test "a sign shows a limit, and a replay's says that it's closed, however long the names are" {
+  long = "W".repeat(300)
+  (name, group, limit, detail) = each(
+    ("Ada", "Year 6", "Year 5 and Year 6", "is closed to Ada"),
+    ("Ada {long}", long, "Year 5 and …", "is closed to Ada …"),
+  )
+  school = school_file.parse("""
+    club Art, 1 seat: {name}
+    limit Art: Year 5, {group}
+    group Year 5: Ben
+    group {group}:
+    applicant {name}: Art
+    applicant Ben: Art
+    """)
+  run = matching.run(school)
+  labels = labels_of(school, run)
+  (closed, open) = (replay(school, run, labels, 0), replay(school, run, labels, 1))
+  expect [overview(school, run, labels), closed, open].all(
+    svg => svg.contains(">Only for {limit}<")
+  )
+  expect closed.contains(">1st choice, which {detail}<")
+  expect open.contains(">1st choice, which doesn&#39;t list Ben<")
+}
+
 // Choir makes every sign of the film wide, but Ada's replay doesn't have Choir.
 test "a replay's sign is widened only if it needs that to show the film's label" {
   (club, width) = each(
