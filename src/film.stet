@@ -58,10 +58,11 @@ pub fn overview(school: School, run: Run, labels: Labels) -> Text {
 fn overview_sign(school: School, labels: Labels, at: Size) -> Sign {
   club = school.clubs[at]
   listed = club.priorities.map(entry => school.entry_name(entry))
+  tie_break = if school.lottery is none { "sign-up order" } else { "lottery" }
   Sign {
     name: labels.signs[at],
     note: seats_note(club),
-    detail: "Priority: {if listed.is_empty() { "sign-up order" } else { listed.join(", ") }}",
+    detail: "Priority: {if listed.is_empty() { tie_break } else { listed.join(", ") }}",
     limit: if club.limit.is_empty() { none } else { "Only for {school.limit_names(club)}" },
   }
 }

@@ -52,6 +52,13 @@ test "a sign shows a limit, and a replay's says that it's closed, however long t
   expect open.contains(">1st choice, which doesn&#39;t list Ben<")
 }
 
+test "a sign with no priorities says what breaks its ties" {
+  (line, detail) = each(("", "sign-up order"), ("lottery: spring 2027", "lottery"))
+  school = school_file.parse("club Art, 1 seat:\n{line}")
+  run = matching.run(school)
+  expect overview(school, run, labels_of(school, run)).contains(">Priority: {detail}<")
+}
+
 // Choir makes every sign of the film wide, but Ada's replay doesn't have Choir.
 test "a replay's sign is widened only if it needs that to show the film's label" {
   (club, width) = each(

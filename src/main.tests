@@ -173,6 +173,77 @@ test "a limit that lists a child is a mistake" with scenarios {
   })
 }
 
+test "a reason gives both places in the draw if the lottery decided" with scenarios {
+  school = """
+    lottery: spring 2027
+    group Year 6: Ben, Dev
+    club Chess, 1 seat: Year 6
+    club Art, 1 seat:
+    club Drama, 2 seats: Femi
+    applicant Ben: Chess, Art, Drama
+    applicant Femi: Drama
+    applicant Elena: Drama
+    applicant Chloe: Art
+    applicant Dev: Chess
+    applicant Ada: Chess
+    """
+  expected = """
+    Ben asks for Chess, then Art, then Drama.
+    Round 1: Ben tries Chess (1st choice) and is refused, since Dev has its only seat. Chess ranks both 1st (Year 6), and the lottery drew Dev 2nd and Ben 4th.
+    Round 2: Ben tries Art (2nd choice) and is refused, since Chloe has its only seat. Art lists neither of them, and the lottery drew Chloe 3rd and Ben 4th.
+    Round 3: Ben tries Drama (3rd choice). It has no free seat left, but Ben takes the seat from Elena. Drama lists neither of them, and the lottery drew Ben 4th and Elena 5th.
+    Ben gets Drama (3rd choice).
+    Chess ends with Dev, who is ahead of Ben there.
+    Art ends with Chloe, who is ahead of Ben there.
+
+    """
+  with_school(school, () => {
+    expect run_command("story school Ben") == CommandResult { stdout: expected }
+  })
+}
+
+test "groups, limits and the lottery decide an outcome together" with scenarios {
+  school = """
+    title: Spring clubs
+    club Robotics, 2 seats: Returning, Year 6
+    club Art, 2 seats:
+    club Football, 3 seats:
+    applicant Femi: Robotics, Art
+    applicant Elena: Art, Football
+    applicant Ben: Robotics, Art, Football
+    applicant Chloe: Robotics, Football, Art
+    applicant Dev: Robotics, Art
+    applicant Ada: Football, Robotics, Art
+    limit football: year  6
+    limit Robotics: Year 5, Year 6
+    group Returning: Femi, Ada
+    group Year 6: Ben, Dev
+    group Year 5: Femi, Chloe
+    group Year 4: Ada, Elena
+    lottery: spring 2027
+    """
+  expected = """
+    Spring clubs
+    Settled after 4 rounds.
+
+    Robotics (2 of 2 seats): Femi and Dev
+    Art (2 of 2 seats): Ada and Chloe
+    Football (1 of 3 seats): Ben
+    Without a place: Elena
+
+    Femi: Robotics, 1st choice
+    Elena: no place
+    Ben: Football, 3rd choice
+    Chloe: Art, 3rd choice
+    Dev: Robotics, 1st choice
+    Ada: Art, 3rd choice
+
+    """
+  with_school(school, () => {
+    expect run_command("result school") == CommandResult { stdout: expected }
+  })
+}
+
 const pictures: List<(Text, Text)> = [
   ("matching.svg", "animate small"),
   ("replay-1-ada.svg", "replay small Ada"),

@@ -23,13 +23,21 @@ pub spec fn rank(school: School, club: Club, applicant: Size) -> Int? {
   club.priorities.find_where(entry => covers(school, entry, applicant))
 }
 
+// Sign-up order breaks ties, unless there's a lottery.
+spec fn wins_tie(school: School, one: Size, other: Size) -> Bool {
+  drawn = school.lottery else return one < other
+  drawn.positions.get(one) is some(first)
+    and drawn.positions.get(other) is some(second)
+    and first < second
+}
+
 // Children who share an entry are tied, as are those left unlisted.
 pub spec fn is_ahead(school: School, club: Club, one: Size, other: Size) -> Bool {
   match (rank(school, club, one), rank(school, club, other)) {
     (some(first), some(second)) if first != second => first < second
     (some(_), none) => true
     (none, some(_)) => false
-    else => one < other
+    else => wins_tie(school, one, other)
   }
 }
 

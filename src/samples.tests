@@ -1,5 +1,6 @@
 // Generated schools and a textbook run, for the tests of every module.
 import random
+import ./lottery { Lottery }
 import ./school { Applicant, Club, Priority, School }
 
 pub type Few = Int where 0 <= it <= 5
@@ -13,6 +14,7 @@ pub data Sketch {
   clubs: List<(Seats, List<Pick>)>,
   groups: List<List<Few>>,
   limits: List<List<Few>>,
+  seed: u8?,
 }
 
 fn distinct_below(picks: [Few], limit: Size) -> List<Size> {
@@ -36,6 +38,10 @@ fn priorities_from(picks: [Pick], applicant_count: Size, group_count: Size) -> L
   found
 }
 
+fn lottery_for(applicants: [Applicant], seed: Int) -> Lottery {
+  lottery.draw("dice {seed}", applicants.map(applicant => applicant.name))
+}
+
 // Has up to six applicants, named A0, A1 and so on, up to four clubs, named from C0, and up to
 // three groups, named from G0.
 pub fn Sketch.school(self) -> School {
@@ -57,7 +63,8 @@ pub fn Sketch.school(self) -> School {
     for member in distinct_below(members, rankings.size) { applicants[member].groups.push(at) }
   }
 
-  School { title: "Sample", applicants, clubs, groups }
+  drawn = @seed.map(seed => lottery_for(applicants, seed))
+  School { title: "Sample", applicants, clubs, groups, lottery: drawn }
 }
 
 fn shuffled(edit rng: random.Rng, count: Size) -> List<Size> {
@@ -95,13 +102,15 @@ pub fn busy_school(seed: u32) -> School {
     }
   }
 
-  School { title: "Sample", applicants, clubs, groups }
+  drawn: Lottery? = if rng.below(2) == 0 { lottery_for(applicants, seed) } else { none }
+  School { title: "Sample", applicants, clubs, groups, lottery: drawn }
 }
 
 // Everyone whom the club is open to, in its order. Each entry in turn adds those whom it covers,
 // and the rest follow.
 pub fn model_order(school: School, club: Club) -> List<Size> {
   var everyone: List<Size> = List.filled_by(school.applicants.size, who => who)
+  if school.lottery is some(drawn) { everyone = drawn.order }
   if not club.limit.is_empty() {
     everyone.retain(who => Set.of(school.applicants[who].groups).has_any(Set.of(club.limit)))
   }

@@ -2,6 +2,7 @@
 // their capacities, priorities and limits. Applicants, clubs and groups are known by their
 // positions in the three lists.
 import ./direction
+import ./lottery { Lottery }
 import ./promises
 import ./wording
 import ./words
@@ -30,10 +31,12 @@ pub data School {
   applicants: List<Applicant>,
   clubs: List<Club>,
   groups: List<Text> = [],  // their names
+  lottery: Lottery? = none,
 }
   where every applicant in applicants {
     every club in applicant.choices { club < clubs.size }
-  }
+  },
+    if lottery is some(drawn) { drawn.positions.size == applicants.size }
 
 pub fn School.names_of(self, applicants: [Size]) -> Text {
   claim result == wording.names_of(self, applicants)
@@ -64,7 +67,7 @@ pub fn School.for_display(self) -> School {
       and result.clubs[at].limit == club.limit
   }
 
-  claim result.groups.size == @groups.size
+  claim result.groups.size == @groups.size and result.lottery == @lottery
   claim every at, group in @groups { result.groups[at] == direction.closed(group) }
 
   School {
@@ -72,6 +75,7 @@ pub fn School.for_display(self) -> School {
     applicants: @applicants.map(one => Applicant { ..one, name: direction.closed(one.name) }),
     clubs: @clubs.map(one => Club { ..one, name: direction.closed(one.name) }),
     groups: @groups.map(group => direction.closed(group)),
+    lottery: @lottery,
   }
 }
 
@@ -116,9 +120,10 @@ pub fn School.rank(self, club: Club, applicant: Size) -> Size? {
 }
 
 // Orders applicants as the club does, with the lowest key first. Those whom it lists come before
-// all the others, and sign-up order breaks ties.
+// all the others, and the lottery or else sign-up order breaks ties.
 pub fn School.priority_key(self, club: Club, applicant: Size) -> (Int, Int) {
-  (@rank(club, applicant) else Int.max_value(), applicant)
+  turn = if @lottery is some(drawn) { drawn.positions[applicant] } else { applicant }
+  (@rank(club, applicant) else Int.max_value(), turn)
 }
 
 pub fn School.prefers(self, club: Club, one: Size, other: Size) -> Bool {

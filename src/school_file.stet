@@ -1,12 +1,14 @@
 // Reads the organizer's file, whose lines may come in any order:
 //
 //     title: Maple Street School
+//     lottery: spring 2027
 //     group Year 6: Ada, Ben
 //     club Chess, 2 seats: Ben, Year 6
 //     limit Chess: Year 6
 //     applicant Ada: Chess, Drama
 import unicode
 import ./direction
+import ./lottery
 import ./names
 import ./school { Applicant, Club, Priority, School }
 
@@ -161,7 +163,7 @@ pub fn parse(text: Str) -> School {
     }
   }
 
-  var title: Text? = none, capacities = List<Size>()
+  var title: Text? = none, seed: Text? = none, capacities = List<Size>()
   var clubs = Register { kind: "club" }, applicants = Register { kind: "applicant" }
   var groups = Register { kind: "group" }, limits = Register { kind: "limit for" }
   for index, raw in text.trim_prefix("\u{feff}").lines() {
@@ -183,6 +185,11 @@ pub fn parse(text: Str) -> School {
         if title is not none { fail Mistake { line, message: "there is already a title" } }
         title = read_words(line, rest)
       }
+      "lottery" if subject.is_blank() => {
+        if seed is not none { fail Mistake { line, message: "there is already a lottery" } }
+        if names.is_blank(rest) { fail Mistake { line, message: "a lottery needs a seed" } }
+        seed = read_words(line, rest)
+      }
       "club" => {
         (name, seats) = subject.cut_last(',')
         capacity = read_capacity(seats else "") else fail Mistake {
@@ -198,7 +205,7 @@ pub fn parse(text: Str) -> School {
       "limit" => limits.add(line, subject, rest)
       else => fail Mistake {
         line,
-        message: "a line has to start with club, applicant, group, limit, title or #",
+        message: "a line has to start with club, applicant, group, limit, lottery, title or #",
       }
     }
   }
@@ -222,6 +229,7 @@ pub fn parse(text: Str) -> School {
       )
     }),
     groups: groups.entries.map(entry => entry.name),
+    lottery: seed.map(words => lottery.draw(words, applicants.entries.map(entry => entry.name))),
   }
 
   prove every at, club in school.clubs { club.name == clubs.entries[at].name }

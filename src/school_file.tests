@@ -1,4 +1,5 @@
 import random
+import ./matching
 import ./samples { Sketch }
 
 const example = """
@@ -35,7 +36,7 @@ fn complaint(text: Str) -> Text {
 test "each mistake is reported with its line" {
   expect complaint("\napplicant Ada") == "2: this line needs a colon"
   expect complaint("pupil Ada:")
-    == "1: a line has to start with club, applicant, group, limit, title or #"
+    == "1: a line has to start with club, applicant, group, limit, lottery, title or #"
   expect complaint("title: a\ntitle: b") == "2: there is already a title"
   expect complaint("applicant :") == "1: a name is missing"
   expect complaint("club Go, 1 seat:\napplicant Ada: Go,") == "2: a name is missing"
@@ -95,6 +96,14 @@ test "each mistake about a limit is reported with its line" {
   expect complaint("club Go, 1 seat:\napplicant Ada: Go\ngroup Year 6: Ada\n{lines}") == expected
 }
 
+test "a seed is read as a title is, and there's only one" {
+  expect parse("LOTTERY :  Spring \t 2027: a, b ").lottery?.seed == "Spring 2027: a, b"
+  expect complaint("\nlottery:{each("", "  ", " \u{200b}")}") == "2: a lottery needs a seed"
+  expect complaint("lottery: a\nlottery: a") == "2: there is already a lottery"
+  expect complaint("lottery: a\u{200e}") == "1: this line has a control character"
+  expect complaint("lottery Chess: a").starts_with("1: a line has to start with")
+}
+
 test "a direction mark is dropped from a name, but other control characters are mistakes" {
   mark = each("\u{200e}", "\u{200f}", "\u{61c}")
   school = parse("club {mark}Go, 1 seat:\napplicant A{mark}da {mark} Lee {mark}:")
@@ -126,6 +135,7 @@ test "a capacity is a whole number of seats" {
 // `mention` says how a name is written in a list.
 fn lines_with(school: School, mention: fn(Str) -> Text) -> List<Text> {
   var lines: List<Text> = ["title: {school.title}"]
+  if school.lottery is some(drawn) { lines.push("lottery: {drawn.seed}") }
   for club in school.clubs {
     list = club.priorities.map(entry => mention(school.entry_name(entry)))
     lines.push("club {club.name}, {club.capacity} seats: {list.join(", ")}")
@@ -151,6 +161,25 @@ fn lines_of(school: School) -> List<Text> { lines_with(school, name => name) }
 test "a school that's written out reads back the same" (sketch: Sketch) {
   school = sketch.school()
   expect parse(lines_of(school).join("\n") + "\n") == school
+}
+
+// Each club's members at the end, by seat.
+fn outcome_of(lines: [Text]) -> Map<Text, List<Text>> {
+  school = parse(lines.join("\n"))
+  var outcome = Map<Text, List<Text>>()
+  for at, bench in matching.run(school).benches {
+    outcome[school.clubs[at].name] = bench.map(holder => school.applicants[holder].name)
+  }
+
+  outcome
+}
+
+test "with a lottery, the order of the lines doesn't change who gets which spot" (seed: u32) {
+  var rng = random.new(seed)
+  var lines = lines_of(School { ..samples.busy_school(seed), lottery: none }) + ["lottery: {seed}"]
+  expected = outcome_of(lines)
+  rng.shuffle(edit lines)
+  expect outcome_of(lines) == expected
 }
 
 // Unicode's default-ignorable characters, without those that embed, override or isolate a

@@ -46,8 +46,11 @@ fn opening(school: School, hero: Size) -> Text {
   "{applicant.name} asks for {clubs.join(", then ")}."
 }
 
-fn tie_break(school: School, winner: Size) -> Text {
-  "{school.applicants[winner].name} signed up first"
+fn tie_break(school: School, winner: Size, loser: Size) -> Text {
+  winner_name = school.applicants[winner].name
+  drawn = school.lottery else return "{winner_name} signed up first"
+  (early, late) = (words.ordinal(drawn.positions[winner]), words.ordinal(drawn.positions[loser]))
+  "the lottery drew {winner_name} {early} and {school.applicants[loser].name} {late}"
 }
 
 // Says why the club put the winner first.
@@ -56,13 +59,13 @@ fn reason(school: School, club: Club, winner: Size, loser: Size) -> Text {
   claim wording.true_reason(school, club, winner, loser) is some(text) and result == text
 
   high = school.rank(club, winner)
-    else return "{club.name} lists neither of them, and {tie_break(school, winner)}."
+    else return "{club.name} lists neither of them, and {tie_break(school, winner, loser)}."
   rank = school.rank_name(club, high)
   ranking = "{club.name} ranks {school.applicants[winner].name} {rank}"
   loser_name = school.applicants[loser].name
   low = school.rank(club, loser) else return "{ranking}, and doesn't list {loser_name}."
   if low == high {
-    return "{club.name} ranks both {rank}, and {tie_break(school, winner)}."
+    return "{club.name} ranks both {rank}, and {tie_break(school, winner, loser)}."
   }
 
   "{ranking} and {loser_name} {school.rank_name(club, low)}."

@@ -48,7 +48,17 @@ pub spec fn rank_name(school: School, club: Club, rank: Int) -> Text {
 
 // What broke a tie in the winner's favor, or none if it went the other way.
 pub spec fn true_tie_break(school: School, winner: Size, loser: Size) -> Text? {
-  if winner < loser { "{name_of(school, winner)} signed up first" } else { none }
+  (first, second) = (name_of(school, winner), name_of(school, loser))
+  if school.lottery is some(drawn) {
+    (early, late) = (try drawn.order.find(winner), try drawn.order.find(loser))
+    if early < late {
+      return "the lottery drew {first} {nth(early)} and {second} {nth(late)}"
+    }
+  } else if winner < loser {
+    return "{first} signed up first"
+  }
+
+  none
 }
 
 // Why the winner comes before the loser at this club, or none if they don't.
