@@ -15,6 +15,7 @@ import ./summary
 type Command =
   | result(file: cli.File)                     // print who gets which spot
   | story(file: cli.File, name: Text)          // print one applicant's story
+  | lottery(file: cli.File)                    // print the lottery's seed and its draw
   | animate(file: cli.File)                    // print the whole matching as an animated SVG
   | replay(file: cli.File, name: Text)         // print one applicant's story as an animated SVG
   | publish(file: cli.File, folder: cli.File)  // save every picture, and a page, in a new folder
@@ -75,6 +76,11 @@ fn carry_out(command: Command) {
       school = load(file)
       hero = find_applicant(school, name)
       print(story.tell(school, matching.run(school), hero).text())
+    }
+    :lottery(file) => {
+      school = load(file)
+      drawn = school.lottery else fail Failure.bad_input("this file has no lottery")
+      print(summary.lottery_report(school, drawn))
     }
     :animate(file) => {
       school = load(file)

@@ -328,6 +328,40 @@ test "a result has one mark after each such name, even if it was pasted with one
   })
 }
 
+test "lottery prints the seed and the draw, with names as they're shown elsewhere" with scenarios {
+  school = """
+    applicant ADA   Lee:
+    applicant Zoë:
+    applicant Mat\u{ad}eo:
+    Lottery:   Spring   2027: dice 4152\u{20}
+    applicant {maryam}:
+    applicant Ben:
+    """
+  expected = """
+    Lottery: Spring 2027: dice 4152
+    1st: ADA Lee
+    2nd: Ben
+    3rd: Zoë
+    4th: {maryam}
+    5th: Mat\u{ad}eo
+
+    """
+  with_school(school, () => {
+    expect run_command("lottery school") == CommandResult { stdout: expected }
+  })
+}
+
+test "lottery needs a lottery, but no applicants" with scenarios {
+  (school, expected) = each(
+    (
+      "club Chess, 1 seat: Year 6\ngroup Year 6: Ada\napplicant Ada: Chess\n",
+      CommandResult { exit_code: 1, stderr: "spots: this file has no lottery\n" },
+    ),
+    ("lottery: 7", CommandResult { stdout: "Lottery: 7\n" }),
+  )
+  with_school(school, () => { expect run_command("lottery school") == expected })
+}
+
 test "publish leaves a folder that's in use as it was" with scenarios {
   with_tool(() => {
     expect run_command("publish small site").exit_code == 0

@@ -36,6 +36,17 @@ fn story_section(school: School, run: Run, applicant: Size) -> Html {
     """
 }
 
+fn lottery_section(school: School) -> Html {
+  drawn = school.lottery else return ""
+  lines: List<Html> = summary.draw_lines(school, drawn).map(line => "<li>{line}</li>\n")
+  """
+    <h2>Lottery: {drawn.seed}</h2>
+    <p>One draw breaks the ties at every club. A child's ticket is the SHA-256 of the seed above, a colon and their name in lower case. The lowest ticket is drawn first.</p>
+    <ul style="columns: 14em; list-style: none; padding: 0">{lines}</ul>
+
+    """
+}
+
 pub fn index(school: School, run: Run) -> Text {
   proved require promises.is_true_run(school, run)
 
@@ -54,7 +65,7 @@ pub fn index(school: School, run: Run) -> Text {
     <h2>{summary.headline(run)}</h2>
     <ul>{clubs}<li>{summary.unplaced_line(school, run)}</li></ul>
     <h2>Each applicant's story</h2>
-    {stories}</html>
+    {stories}{lottery_section(school)}</html>
 
     """
   page.into_text()

@@ -8,13 +8,18 @@ fn contents(page: Str, tag: Str) -> List<Text> {
     .map(part => part.cut_text("</{tag}>").0.replace("&#39;", "'"))
 }
 
-test "the page has the outcome, and each applicant's own place, replay and story" (seed: u32) {
+test "the page has the outcome, the draw, and each applicant's own place, replay and story" (
+  seed: u32,
+) {
   school = samples.busy_school(seed)
   run = matching.run(school)
   page = index(school, run)
   report = summary.report(school, run).lines()
   expect "{contents(page, "h2")[0]}." == report[1]
-  expect contents(page, "li").join("\n") == report[3..4 + school.clubs.size].join("\n")
+  (headings, items) = (contents(page, "h2"), contents(page, "li"))
+  expect items[..school.clubs.size + 1].join("\n") == report[3..4 + school.clubs.size].join("\n")
+  draw = (headings[2..] + items[school.clubs.size + 1..]).map(line => "{line}\n").join("")
+  expect draw == (school.lottery.map(drawn => summary.lottery_report(school, drawn)) else "")
   sections = contents(page, "details")
   expect sections.size == school.applicants.size
   for who, section in sections {

@@ -1,4 +1,5 @@
 // The outcome of a run, in words.
+import ./lottery { Lottery }
 import ./matching { Run }
 import ./promises
 import ./school { School }
@@ -49,5 +50,23 @@ pub fn report(school: School, run: Run) -> Text {
     text += "{applicant.name}: {place_of(school, run, at)}\n"
   }
 
+  text
+}
+
+// The draw, from the first child to the last.
+pub fn draw_lines(school: School, drawn: Lottery) -> List<Text> {
+  claim result.size == drawn.order.size
+  claim every position, applicant in drawn.order {
+    result[position] == "{wording.nth(position)}: {school.applicants[applicant].name}"
+  }
+
+  List.filled_by(drawn.order.size, position => {
+    "{words.ordinal(position)}: {school.applicants[drawn.order[position]].name}"
+  })
+}
+
+pub fn lottery_report(school: School, drawn: Lottery) -> Text {
+  var text = "Lottery: {drawn.seed}\n"
+  for line in draw_lines(school, drawn) { text += "{line}\n" }
   text
 }
