@@ -35,7 +35,6 @@ const max_sign_cells = 6
 const note_style = Style { size: 12, color: "#fff", anchor: :end }
 const detail_style = Style { size: 11, color: "#fff" }
 const limit_style = Style { size: 11, color: "#fff", is_bold: true }
-const limit_height = 12
 
 fn sign_width(plot_cells: Int) -> Int { min(plot_cells, max_sign_cells) * cell_width }
 
@@ -113,9 +112,9 @@ pub fn club(yard: Yard, plot: Plot, number: Size, sign: Sign) -> Html {
   width = sign_width(yard.per_row)
   left = yard.middle(plot) - width / 2
 
-  // A sign with a limit grows upward, into the gap above it.
-  growth = if sign.limit is none { 0 } else { limit_height }
-  top = plot.top + 12 - growth
+  // A sign with a limit takes up most of the gaps above and below it.
+  (gap, height) = if sign.limit is none { (12, 44) } else { (3, 56) }
+  top = plot.top + gap
   space = sign_space(yard.per_row, sign.note)
   name = space.style.line(sign.name, left + 10, top + 19, space.width)
   note =
@@ -132,7 +131,7 @@ pub fn club(yard: Yard, plot: Plot, number: Size, sign: Sign) -> Html {
     "<use href='#seat' x='{spot.x}' y='{spot.y}'/>"
   })
 
-  "<g class='club' color='{color}'><rect x='{left}' y='{top}' width='{width}' height='{44 + growth}' rx='8' fill='{color}'/>{name}{note}{detail}{limit}{seats}</g>\n"
+  "<g class='club' color='{color}'><rect x='{left}' y='{top}' width='{width}' height='{height}' rx='8' fill='{color}'/>{name}{note}{detail}{limit}{seats}</g>\n"
 }
 
 fn name_tag(label: Label) -> Html {
