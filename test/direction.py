@@ -49,7 +49,7 @@ def check_lines(lines, names, where):
 
 def check_printed(school, page):
     """What's printed is marked as the page is, and its names can be pasted back."""
-    names = [*school.rankings, *school.clubs]
+    names = [*school.rankings, *school.clubs, *school.groups]
     result = spots("result", "school")
     check_lines(result.splitlines(), names, "result")
     _, by_club, by_applicant = (part.splitlines() for part in result.split("\n\n"))
@@ -61,14 +61,20 @@ def check_printed(school, page):
         check_lines(story.splitlines(), names, "story")
         assert set(story.splitlines()) <= set(page)
     copied += [line.rsplit(" (", 1)[0] for line in by_club[:-1]]
+    copied += [group + "\u200e" for group in school.groups]
     pasted = dict(zip(names, copied)).get
     clubs = {pasted(c): Club(seats, map(pasted, listed)) for c, (seats, listed) in school.clubs.items()}
     rankings = {pasted(name): map(pasted, ranking) for name, ranking in school.rankings.items()}
-    textbook.save(School(clubs, rankings), "pasted")
+    groups = {pasted(group): map(pasted, members) for group, members in school.groups.items()}
+    limits = {pasted(club): map(pasted, limit) for club, limit in school.limits.items()}
+    textbook.save(School(clubs, rankings, groups, limits, school.seed), "pasted")
     assert spots("result", "pasted") == result
+    if school.seed:
+        draw = spots("lottery", "school")
+        assert draw == spots("lottery", "pasted") and set(draw.splitlines()) <= set(page)
 
 
-def check(seed, names, club_names):
+def check(seed, names, club_names, group_names=()):
     draw = random.Random(seed)
     clubs = {
         club: Club(draw.randint(0, 4), draw.sample(names, draw.randint(0, len(names))))
@@ -76,11 +82,13 @@ def check(seed, names, club_names):
     }
     rankings = {name: draw.sample(club_names, draw.randint(1, 4)) for name in names}
     school = School(clubs, rankings)
+    if group_names:
+        school = textbook.with_rules(seed, school, group_names)
     textbook.save(school, "school")
     spots("publish", "school", f"site{seed}")
     for path in sorted(Path(f"site{seed}").iterdir()):
         source = path.read_text(encoding="utf-8")
-        check_lines(lines_of(source), names + club_names, path.name)
+        check_lines(lines_of(source), [*names, *club_names, *group_names], path.name)
         if path.name in ("matching.svg", "index.html"):
             assert all(name in html.unescape(source) for name in names), path.name
         if path.name == "index.html":
@@ -93,3 +101,5 @@ NAMES += ["عبد الرحمن محمد عبد الله بن إبراهيم ال
 for seed in range(10):
     check(seed, NAMES, CLUBS)
 check(10, one_letter_of_each_script(), CLUBS)
+for seed in range(11, 21):
+    check(seed, NAMES, CLUBS, ["כיתה 5", "6 כיתה", "الأعضاء العائدون من العام الدراسي الماضي"])

@@ -1,8 +1,10 @@
 #!/usr/bin/env python3
 """Plays the built program's SVG files, and compares what they show with a textbook run."""
 import os
+import re
 import subprocess
 import sys
+from pathlib import Path
 
 sys.dont_write_bytecode = True  # The helpers are in the project's own folder.
 import textbook
@@ -56,22 +58,37 @@ def check_playback(film):
             assert group.get("transform") == f"translate({last})"
 
 
+def rank_name(school, club, rank):
+    entry = school.clubs[club].listed[rank - 1]
+    return f"{nth(rank)} ({entry})" if entry in school.groups else nth(rank)
+
+
+def check_brief(shown, whole):
+    is_cut = shown.endswith(" …") and whole.startswith(shown[:-1]) and len(shown) > 30
+    assert shown == whole or is_cut, shown
+
+
 def check_signs(film, school, outcome, hero=None):
     for plot, club in zip(film.clubs, outcome):
         seats, listed = school.clubs[club]
-        name, note, detail = film.texts(plot, 0)
+        name, note, detail, *limit = film.texts(plot, 0)
         assert (name, note) == (club, counted(seats, "seat", "seats"))
         assert len(plot.findall("use")) == min(seats, len(outcome[club]) + 24)
+        assert len(limit) == (club in school.limits)
+        if limit:
+            check_brief(limit[0], f"Only for {series(school.limits[club])}")
         if hero:
             choice = nth(school.rankings[hero].index(club) + 1)
-            if hero in listed:
-                assert detail == f"{choice} choice, which ranks {hero} {nth(listed.index(hero) + 1)}"
+            rank = textbook.ranks(school, club).get(hero)
+            if textbook.is_closed(school, club, hero):
+                assert detail == f"{choice} choice, which is closed to {hero}"
+            elif rank:
+                assert detail == f"{choice} choice, which ranks {hero} {rank_name(school, club, rank)}"
             else:
                 assert detail == f"{choice} choice, which doesn't list {hero}"
         else:
-            whole = f"Priority: {', '.join(listed) or 'sign-up order'}"
-            is_cut = detail.endswith(" …") and whole.startswith(detail[:-1]) and len(detail) > 30
-            assert detail == whole or is_cut, detail
+            tie_break = "lottery" if school.seed else "sign-up order"
+            check_brief(detail, f"Priority: {', '.join(listed) or tie_break}")
 
 
 def check_figures(film, school, rounds, hero=None):
@@ -117,12 +134,18 @@ def check_page(film, time, heading, expected):
     assert notes[-1].top + 19 * most_lines + 23 > film.panel_height, shown
 
 
-def caption(name, club, answer, other):
+def refusal(school, club, name):
+    """Why a refusal names nobody."""
+    is_closed = textbook.is_closed(school, club, name)
+    return f"it's only for {series(school.limits[club])}" if is_closed else "it has no seats"
+
+
+def caption(school, name, club, answer, other):
     if answer == "held":
         return HELD, f"{club} holds a free seat for {name}."
     if answer == "bumps":
         return BUMPED, f"{name} bumps {other} from {club}."
-    why = f"{other} has the last seat" if other else "it has no seats"
+    why = f"{other} has the last seat" if other else refusal(school, club, name)
     return REFUSED, f"{club} refuses {name}: {why}."
 
 
@@ -132,7 +155,7 @@ def check_commentary(film, school, rounds):
         tries = rounds[number].tries
         who = counted(len(tries), "applicant tries", "applicants try")
         heading = f"{who} their {'first' if number == 1 else 'next'} choice"
-        captions = [caption(*each) for each in tries]
+        captions = [caption(school, *each) for each in tries]
         captions.sort(key=lambda note: [BUMPED, REFUSED, HELD].index(note[0]))
         check_page(film, start, heading, [])
         check_page(film, end - INSTANT, heading, captions)
@@ -149,7 +172,30 @@ def check_commentary(film, school, rounds):
     assert [note.text for note in film.notes(1)] == lines  # This page may never count them.
 
 
-def check_narration(film, story, rounds, hero):
+def reason(school, club, winner, loser):
+    high, low = map(textbook.ranks(school, club).get, (winner, loser))
+    if high != low:
+        start = f"{club} ranks {winner} {rank_name(school, club, high)}"
+        if not low:
+            return f"{start}, and doesn't list {loser}"
+        return f"{start} and {loser} {rank_name(school, club, low)}"
+    tie = f"ranks both {rank_name(school, club, high)}" if high else "lists neither of them"
+    if not school.seed:
+        return f"{club} {tie}, and {winner} signed up first"
+    early, late = (nth(textbook.tie_order(school).index(name) + 1) for name in (winner, loser))
+    return f"{club} {tie}, and the lottery drew {winner} {early} and {loser} {late}"
+
+
+def check_reason(chapter, school, name, club, answer, other):
+    if answer == "bumps":
+        assert chapter.endswith(f". {reason(school, club, name, other)}."), chapter
+    elif answer == "refused" and other:
+        assert chapter.endswith(f". {reason(school, club, other, name)}."), chapter
+    elif answer == "refused":
+        assert chapter.endswith(f"is refused, since {refusal(school, club, name)}."), chapter
+
+
+def check_narration(film, school, story, rounds, hero):
     """The replay has the printed story, and each part appears during the round that it tells of."""
     notes = film.root.findall(".//g[@class='note']")
     assert [" ".join(note.itertext()) for note in notes] == story.splitlines()
@@ -162,7 +208,7 @@ def check_narration(film, story, rounds, hero):
     opening, *rest = story.splitlines()
     told = [(None, opening)]
     for number, (_, end) in film.round_times().items():
-        for name, _, answer, other in rounds[number].tries:
+        for name, club, answer, other in rounds[number].tries:
             if name == hero:
                 told.append((REFUSED if answer == "refused" else HELD, rest.pop(0)))
             elif other == hero:
@@ -170,6 +216,7 @@ def check_narration(film, story, rounds, hero):
             else:
                 continue
             assert told[-1][1].startswith(f"Round {number}: ")
+            check_reason(told[-1][1], school, name, club, answer, other)
         assert [(note.badge, note.text) for note in film.notes(end - INSTANT)] == told, number
         assert film.highlighted(end - INSTANT) == [told[-1][1]]
     told += [(None, line) for line in rest]
@@ -191,8 +238,16 @@ def play(*arguments):
     return film
 
 
+def check_draw(school):
+    drawn = [f"{nth(at)}: {name}" for at, name in enumerate(textbook.tie_order(school), 1)]
+    assert spots("lottery", "school").decode().splitlines() == [f"Lottery: {school.seed}", *drawn]
+    return drawn
+
+
 def check_school(school):
     textbook.save(school, "school")
+    if school.seed:
+        check_draw(school)
     rounds = textbook.rounds_of(school)
     overview = play("animate", "school")
     check_frame(overview, "Spring", rounds)
@@ -213,13 +268,44 @@ def check_school(school):
         check_figures(replay, school, replayed, hero)
         won = [at for at, club in enumerate(ranking) if hero in rounds[-1].benches[club]]
         assert list(replay.benches(1)) == ranking[: won[0] + 1 if won else None]
-        check_narration(replay, spots("story", "school", hero).decode(), replayed, hero)
+        check_narration(replay, school, spots("story", "school", hero).decode(), replayed, hero)
 
 
 check_school(textbook.random_school(0, 0, 0, 0, 0))
 for seed in range(20):
     check_school(textbook.random_school(seed, 3 + seed, 5, 4, 5))
 check_school(textbook.random_school(0, 1000, 30, 50, 8))
+for seed in range(30):
+    check_school(textbook.with_rules(seed, textbook.random_school(seed, 3 + seed, 5, 4, 5)))
+check_school(textbook.with_rules(1, textbook.random_school(1, 1000, 30, 50, 8)))
+
+spring = School(
+    {"Robotics": Club(2, ["Returning", "Year 6"]), "Art": Club(2, []), "Football": Club(3, [])},
+    {
+        "Femi": ["Robotics", "Art"],
+        "Elena": ["Art", "Football"],
+        "Ben": ["Robotics", "Art", "Football"],
+        "Chloe": ["Robotics", "Football", "Art"],
+        "Dev": ["Robotics", "Art"],
+        "Ada": ["Football", "Robotics", "Art"],
+    },
+    {
+        "Returning": ["Femi", "Ada"],
+        "Year 6": ["Ben", "Dev"],
+        "Year 5": ["Femi", "Chloe"],
+        "Year 4": ["Ada", "Elena"],
+    },
+    {"Football": ["Year 6"], "Robotics": ["Year 5", "Year 6"]},
+    "spring 2027",
+)
+check_school(spring)
+assert spots("publish", "school", "site") == b""
+published = {path.name: path.read_text(encoding="utf-8") for path in Path("site").iterdir()}
+assert not any(re.search("sign-up|signed up", text) for text in published.values())
+assert ">Only for Year 5 and Year 6<" in published["matching.svg"]
+assert ">2nd choice, which is closed to Ada<" in published["replay-6-ada.svg"]
+_, draw = published["index.html"].split("<h2>Lottery: spring 2027</h2>")
+assert re.findall("<li>(.*)</li>", draw) == check_draw(spring)
 
 # Ada needs a shirt with three digits, and ends up at a club that's too large to draw in full.
 closed = {f"C{number}": Club(0, []) for number in range(101)}

@@ -1,11 +1,15 @@
-"""Schools for pictures.py, and what happens in them by the rules of SPEC.md and NOTES.md."""
+"""Schools for pictures.py, and what happens in them by the rules of README.md and NOTES.md."""
+import hashlib
 import random
 from collections import namedtuple
 
 Club = namedtuple("Club", "seats listed")
-School = namedtuple("School", "clubs rankings")
 
-# `answer` is "held", "bumps" or "refused". `other` is whoever was bumped, or has the last seat.
+# `groups` has each group's members, and `limits` has each limited club's groups.
+School = namedtuple("School", "clubs rankings groups limits seed", defaults=({}, {}, None))
+
+# `answer` is "held", "bumps" or "refused". `other` is whoever was bumped, or has the last seat, and
+# is None if the club is closed or has no seats.
 Try = namedtuple("Try", "name club answer other")
 
 # `benches` has each club's holders at the end of the round, by seat.
@@ -25,6 +29,20 @@ def random_school(seed, applicant_count, club_count, most_seats, most_choices):
     return School(clubs, rankings)
 
 
+def with_rules(seed, school, group_names=("Year 5", "Year 6", "<&'\"é>")):
+    """Adds groups, which most clubs list and some are limited to, and usually a lottery."""
+    draw = random.Random(seed)
+    names = list(school.rankings)
+    groups = {group: draw.sample(names, draw.randint(0, len(names))) for group in group_names}
+    clubs, limits = {}, {}
+    for club, (seats, listed) in school.clubs.items():
+        entries = listed[: draw.randint(0, 2)] + draw.sample(group_names, draw.randint(0, 2))
+        clubs[club] = Club(seats, draw.sample(entries, len(entries)))
+        if draw.random() < 0.4:
+            limits[club] = draw.sample(group_names, draw.randint(1, 3))
+    return School(clubs, school.rankings, groups, limits, f"<Dice>: {seed}" if seed % 3 else None)
+
+
 def save(school, path):
     with open(path, "w", encoding="utf-8") as file:
         print("title: Spring", file=file)
@@ -32,18 +50,49 @@ def save(school, path):
             print(f"club {club}, {seats} seats: {', '.join(listed)}", file=file)
         for name, ranking in school.rankings.items():
             print(f"applicant {name}: {', '.join(ranking)}", file=file)
+        for group, members in school.groups.items():
+            print(f"group {group}: {', '.join(members)}", file=file)
+        for club, groups in school.limits.items():
+            print(f"limit {club}: {', '.join(groups)}", file=file)
+        if school.seed:
+            print(f"lottery: {school.seed}", file=file)
+
+
+def tie_order(school):
+    """Everyone, as the lottery draws them or else as they signed up."""
+
+    def ticket(name):
+        return hashlib.sha256(f"{school.seed}:{name.lower()}".encode()).hexdigest()
+
+    return sorted(school.rankings, key=ticket) if school.seed else list(school.rankings)
+
+
+def ranks(school, club):
+    """The first entry that covers each child, counted from 1, for those whom the club lists."""
+    found = {}
+    for rank, entry in enumerate(school.clubs[club].listed, 1):
+        for name in school.groups.get(entry, [entry]):
+            found.setdefault(name, rank)
+    return found
+
+
+def is_closed(school, club, name):
+    return club in school.limits and all(name not in school.groups[g] for g in school.limits[club])
 
 
 def decide(school, club, holders, newcomers):
     """The club pools its holders and newcomers, and keeps the best. Returns its answers and bench."""
     seats, listed = school.clubs[club]
-    order = {name: at for at, name in enumerate(dict.fromkeys(listed + list(school.rankings)))}
+    rank = ranks(school, club)
+    order = {name: (rank.get(name, len(listed) + 1), at) for at, name in enumerate(tie_order(school))}
     pool = sorted(holders + newcomers, key=order.get)
-    kept = pool[:seats]
-    released = [name for name in pool[seats:] if name in holders]
+    kept = [name for name in pool if not is_closed(school, club, name)][:seats]
+    released = [name for name in pool if name in holders and name not in kept]
     tries, bench = [], list(holders)
     for name in sorted(newcomers, key=order.get):
-        if name not in kept:
+        if is_closed(school, club, name):
+            tries.append(Try(name, club, "refused", None))
+        elif name not in kept:
             tries.append(Try(name, club, "refused", kept[-1] if kept else None))
         elif len(bench) < seats:
             tries.append(Try(name, club, "held", None))
