@@ -66,6 +66,9 @@ fn lowest_seat(school: School, club: Club, bench: [Size]) -> Size {
 
   var lowest: Size = 0, lowest_key = school.priority_key(club, bench[0])
   for seat, holder in bench {
+    invariant lowest < bench.size and lowest_key == school.priority_key(club, bench[lowest])
+    invariant every earlier in bench[..seat] { school.priority_key(club, earlier) <= lowest_key }
+
     key = school.priority_key(club, holder)
     if key > lowest_key {
       lowest = seat

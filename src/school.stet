@@ -85,6 +85,11 @@ pub fn Club.listing(name: Str, capacity: Size, priorities: [Priority], limit: [S
 
   var positions = Map<Priority, Size>()
   for position, entry in priorities {
+    invariant every _, first in positions { first < position }
+    invariant every at in 0..position {
+      positions.get(priorities[at]) is some(first) and first <= at
+    }
+
     if not positions.has(entry) { positions[entry] = position }
   }
 
@@ -110,8 +115,20 @@ pub fn School.rank(self, club: Club, applicant: Size) -> Size? {
   require applicant < @applicants.size
   claim result == promises.rank(self, club, applicant)
 
+  if club.priorities.is_empty() { return none }  // This is common, and saves reading the groups.
+  groups = @applicants[applicant].groups
   var best: Size? = club.positions.get(:child(applicant))
-  for group in @applicants[applicant].groups {
+  for at, group in groups {
+    invariant if best is some(found) {
+      found < club.priorities.size and promises.covers(self, club.priorities[found], applicant)
+    }
+
+    invariant every position, entry in club.priorities {
+      if entry == :child(applicant) or (entry is :group(listed) and groups[..at].has(listed)) {
+        best is some(found) and found <= position
+      }
+    }
+
     position = club.positions.get(:group(group)) else continue
     best = min(position, best else position)
   }

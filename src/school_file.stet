@@ -62,8 +62,11 @@ fn Entry.resolve<T: Key + Copy>(self, look_up: fn(Str) -> T fails Mistake) -> Li
   found.keys()
 }
 
-// Which groups each applicant is in.
-fn read_memberships(groups: Register, applicants: Register) -> List<List<Size>> {
+fn check_group_names(groups: Register, applicants: Register) {
+  claim if succeeds {
+    every entry in groups.entries { not applicants.positions.has(names.key(entry.name)) }
+  }
+
   for entry in groups.entries {
     namesake = applicants.entries[applicants.find(entry.name) else continue]
     fail Mistake {
@@ -71,7 +74,10 @@ fn read_memberships(groups: Register, applicants: Register) -> List<List<Size>> 
       message: "the group \"{entry.name}\" has the name of the applicant on line {namesake.line}",
     }
   }
+}
 
+// Which groups each applicant is in.
+fn read_memberships(groups: Register, applicants: Register) -> List<List<Size>> {
   var memberships = List.filled(applicants.entries.size, List<Size>())
   for group, entry in groups.entries {
     members = entry.resolve(name => {
@@ -163,6 +169,25 @@ pub fn parse(text: Str) -> School {
     }
   }
 
+  // Nor is any group defined twice, or named like a child, so an entry can only mean one thing.
+  claim if succeeds {
+    every at, group in result.groups {
+      (every other in 0..at { names.key(result.groups[other]) != names.key(group) })
+        and every one in result.applicants { names.key(one.name) != names.key(group) }
+    }
+  }
+
+  // The draw goes by the children's lots, wherever their lines are and whoever else applies.
+  claim if succeeds and result.lottery is some(drawn) {
+    every at, one in result.applicants {
+      every other_at, other in result.applicants {
+        if lottery.lot(drawn.seed, one.name) < lottery.lot(drawn.seed, other.name) {
+          drawn.positions[at] < drawn.positions[other_at]
+        }
+      }
+    }
+  }
+
   var title: Text? = none, seed: Text? = none, capacities = List<Size>()
   var clubs = Register { kind: "club" }, applicants = Register { kind: "applicant" }
   var groups = Register { kind: "group" }, limits = Register { kind: "limit for" }
@@ -210,6 +235,7 @@ pub fn parse(text: Str) -> School {
     }
   }
 
+  check_group_names(groups, applicants)
   memberships = read_memberships(groups, applicants)
   limit_groups = read_limits(limits, clubs, groups, applicants)
   school = School {
