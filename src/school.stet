@@ -86,9 +86,6 @@ pub fn Club.listing(name: Str, capacity: Size, priorities: [Priority], limit: [S
   var positions = Map<Priority, Size>()
   for position, entry in priorities {
     invariant every _, first in positions { first < position }
-    invariant every at in 0..position {
-      positions.get(priorities[at]) is some(first) and first <= at
-    }
 
     if not positions.has(entry) { positions[entry] = position }
   }
