@@ -15,6 +15,7 @@ whoever took the seat.
     tmp/spots story examples/maple.txt Mateo         # one story, in words
     tmp/spots animate examples/maple.txt > tmp/matching.svg
     tmp/spots replay examples/maple.txt Mateo > tmp/mateo.svg
+    tmp/spots lottery school.txt                     # the draw, if the file has a lottery
 
 Open the pictures in a browser. They need no script, and they repeat. A viewer that can't animate
 shows the outcome. `publish` needs a folder that's new or empty, so that two runs are never mixed.
@@ -28,8 +29,9 @@ A story reads like this:
 
     Round 5: Chess has no free seat left for Elena, and bumps Mateo, the lowest of those it held. Elena takes the seat. Chess ranks Elena 2nd and Mateo 4th.
 
-The exit code is 1 for a mistake in the file or an unknown applicant, 2 for a wrong command line or
-a file that can't be read, and 3 if the output can't be written.
+The exit code is 1 for a mistake in the file, an unknown applicant or `lottery` on a file without
+one. It's 2 for a wrong command line or a file that can't be read, and 3 if the output can't be
+written.
 
 ## The organizer's file
 
@@ -44,8 +46,8 @@ a file that can't be read, and 3 if the output can't be written.
     applicant Ben: Chess
 
 The title is optional, and either kind of list may be empty. A name can have spaces, but no comma or
-colon. Applicants whom a club doesn't list come after those it does, in *sign-up order*, which is the
-order of the `applicant` lines.
+colon. Applicants whom a club doesn't list come after those it does, and are tied. Unless there's a
+lottery, ties go by *sign-up order*, which is the order of the `applicant` lines.
 
 In the file and on the command line, names are compared without their case, extra spaces or
 invisible characters (Unicode's default-ignorable ones, such as a zero-width space). So you can
@@ -58,6 +60,52 @@ There's no limit on size, but the pictures are easiest to follow with a few doze
 clubs each applicant tries. If each ranks 5, `animate` prints 6 MB, and `publish` saves 0.5 GB in a
 few seconds. If each ranks all 50, it's 25 MB, and 6 GB in about 40 seconds.
 
+### Groups, limits and the lottery
+
+These lines are optional, and can go anywhere in the file:
+
+    group Year 5: Chloe
+    group Year 6: Ada, Ben
+    group Returning: Ben
+    limit Chess: Year 5, Year 6
+    lottery: spring 2027
+
+A **group** lists applicants in any order, or nobody, and a child may be in several. It can't list
+another group, or have an applicant's name. A club's priorities may mix groups and children, as in
+`club Chess, 2 seats: Returning, Chloe, Year 6`. Each entry is one rank, and a child has the first
+entry that covers them. Children who share an entry are tied.
+
+**Group names appear in other children's stories,** as in "Chess ranks Ada 1st and Ben 2nd (Year
+6)", and on the signs and the published page. So every family can learn who's in a group. Don't give
+one a name that reveals something private, such as "Free school meals".
+
+A **limit** opens a club only to children in at least one of its groups, whatever the club's
+priorities say. Anyone else tries it in their turn and is refused, even if seats stay empty. A club
+can have one limit, which lists one or more groups and no children.
+
+The **lottery** is one draw that breaks the ties at every club. Its *seed* is the text after the
+colon, with extra spaces dropped. `spots lottery` prints the seed and the draw, and the published
+page has them too. Whoever picks the seed could try several, so pick it where families can see, for
+example with dice, once the names are final.
+
+## Checking a lottery ticket
+
+A child's ticket is the SHA-256 of the seed, a colon and their name, in UTF-8. The lowest ticket is
+drawn first. Write the seed just as it's published, capitals included. Write the name in lower case,
+with single spaces and no invisible characters. On a Mac, use `shasum -a 256` for `sha256sum`.
+
+    $ printf '%s' "spring 2027:ada lee" | sha256sum
+    a7edf682df2957cf2509a02cac2cb074c4c6ff8453c4a6403981bd461ac84c4d  -
+    $ printf '%s' "spring 2027:ben" | sha256sum
+    3d26d36bdc2d4ed4b4dacfd65813452a9760f8f1ac6091a648ed27de763642e8  -
+
+Compare two tickets from the left, where 0 to 9 come before a to f. Here Ben is drawn before
+Ada Lee, whoever else applies. Any SHA-256 tool will do, so long as it adds no line break to the text.
+
+Type the name rather than pasting it, since a pasted Arabic or Hebrew name ends with an invisible
+mark. Keep its accents, each as one character with its letter (Unicode's NFC). A few letters are
+compared in another form (Unicode's case folding), so write ß as ss, and a final ς as σ.
+
 ## What's proved, and what's tested
 
 These are proved for every school. src/promises.stet has the exact statements about the matching,
@@ -65,16 +113,23 @@ and src/wording.stet has each sentence beside what makes it true.
 
 The file:
 
-- A file that's accepted has no two applicants, and no two clubs, whose names compare as the same.
-  The comparison itself is only tested.
+- A file that's accepted has no two applicants, no two clubs and no two groups whose names compare as
+  the same, and no group with an applicant's name. The comparison itself is only tested.
+- A lottery draws every applicant once. Which of two children is drawn first depends only on the seed
+  and their two names, so no other child and no order of the lines can change it. That it goes by the
+  SHA-256 described above is only tested.
 
 The matching:
 
 - No club ever holds more applicants than it has seats.
 - In the outcome, nobody has two places, or a place that they didn't ask for.
-- In the outcome, nobody prefers a club that has room, or that ranks them above someone it kept.
+- Nobody is ever held by a club that's closed to them, and nobody is refused as if an open club were
+  closed.
+- In the outcome, nobody prefers a club that's open to them and either has room or puts them above
+  someone it kept. A club goes by the first entry that covers each child, and then by the draw, or
+  by sign-up order if there's no lottery.
 - Every recorded event is true of the bench at that moment. Whoever is bumped, or is named as having
-  the last seat, is the lowest of a full club's holders, and the one who wins the seat ranks higher.
+  the last seat, is the lowest of a full club's holders, and the one who wins the seat is ahead.
 - The events lead to the outcome, and turn each applicant away once for each club that they missed.
 - Every event has the right round. A first try is in round 1, and any other is in the round after
   the applicant was turned away.
@@ -87,13 +142,16 @@ The words:
 - A story has one chapter for each recorded event in which its applicant tried a club or was bumped,
   in order, and no other chapters.
 - Each chapter names the people, the club and the choice of its event, and its reason is true. The
-  ranks are the club's own, with the winner's first. "Doesn't list" is only said of someone who
-  isn't listed, and "signed up first" only when neither is, and the winner did.
+  ranks are the club's own, with the winner's first, and each names its group if it has one.
+  "Doesn't list" is only said of someone whom no entry covers. Only a tie is put down to the lottery,
+  with both children's real places in the draw, or to sign-up order if there's no lottery. A closed
+  club always gives its limit as the reason.
 - A story's closing lines give the applicant's real place, or say that there's none. Then each club
-  that they missed, unless it has no seats, has a line with its members or their number, and all of
-  those are ahead of the applicant there.
+  that they missed, unless it has no seats or is closed to them, has a line with its members or their
+  number, and all of those are ahead of the applicant there.
 - The place that's given for an applicant, as in "Band, 2nd choice", is their real one, and "Without
   a place" names just those who have none.
+- Each line of the draw, as in "3rd: Ada", names the child who was drawn in that place.
 - No command can tell a story or give results from a run that isn't true of that school.
 
 The other proofs start once the file has been read, so a child who's entered under two spellings
@@ -102,19 +160,20 @@ a picture. They take Stet's libraries as correct.
 
 These are only tested:
 
-- Reading the file into rankings and priorities, what's ignored when names are compared, and finding
-  the applicant whom a command names.
+- Reading the file into rankings, priorities, groups, limits and a seed, what's ignored when names
+  are compared, and finding the applicant whom a command names.
+- That with a lottery, reordering the file's lines doesn't change who gets which spot.
 - The rest of the words: a story's opening line, the "Round 5:" before a chapter, each club's line
   in the results and the count of rounds. These, and the way that the sentences are put together in
-  `story`, `result` and index.html, are checked on generated schools.
+  `story`, `result`, `lottery` and index.html, are checked on generated schools.
 - That what a chapter says about a free seat agrees with the bench that its replay shows. The proofs
   are about the bench when the club answers, which is after any better newcomers in that round.
 - That no other stable outcome is better for any applicant, and that a run repeats exactly.
 - The pictures. test/pictures.py, which needs python3, plays the SVG's keyframes for schools of up
   to 1,000 applicants, and compares each round with a textbook run. It checks who's in each seat,
   the signs, the shirts, the names, the badges, the captions, the header, the last page, each
-  chapter of a replay, and what a viewer that can't animate shows. No test looks at how a browser
-  draws them.
+  chapter of a replay with its reason, and what a viewer that can't animate shows. No test looks at
+  how a browser draws them.
 - That a label is the same in every picture, fits its room and shows what tells it apart.
   test/labels.py checks that on generated schools, with the program's own estimates of Arial's
   widths. That no two labels are alike is also checked on every run that has to change one.
