@@ -1,11 +1,13 @@
 # Notes
 
 ## Open questions about the spec
-- **Is a ticket made from the name "as it's compared", or in "lower case"?** They differ for a few
-  letters: Strauß is compared as "strauss", and Νίκος as "νίκοσ". We use the name as it's compared,
-  so that two spellings of one name have one ticket.
-- **Do invisible characters count in a seed?** It's read as a title is, so they do, and a family who
-  retypes such a seed gets other tickets. We count a seed that has nothing else as empty.
+- **What should two children be called if both would be "Ada L"?** The ticket on short names doesn't
+  say, and rules 4, 7 and 9 need them told apart. We add each one's position among the `applicant`
+  lines, as a tag does: "Ada L #1" and "Ada L #3". More letters would be easier for a family to
+  recognize, but could spell out a surname, as in "Ada Li".
+- **May the file's lists use a short name?** We take "I still write full names in the file" to mean
+  no, so a short name that's pasted there is a mistake. Otherwise a list could change its meaning
+  when a child is added or the lines are reordered.
 
 ## Rules that must always hold
 1. No club ever holds more applicants than it has seats.
@@ -18,14 +20,25 @@
    and captions agree with the stories.
 6. The matching always settles, and the same file always gives the same outcome.
 7. Nobody gets a second place by an invisible difference in their name, and a name that's copied in
-   full from any story, result or page finds the same child, club or group.
+   full from any story, result or page finds the same child, club or group. A child's short name
+   does so in `story` and `replay`. In the file it's a mistake, and never means someone else.
 8. The film's last page names every child, with their club or as without a place.
 9. No two children, and no two clubs, are labeled alike in a school's pictures.
 10. Nobody is ever held by a club that's closed to them.
 11. With a lottery, reordering the file's lines never changes who gets which spot, and adding or
     removing a child never changes the others' order in the draw.
+12. Adding `names: short` never changes who gets which spot, or the order of the draw.
+13. With `names: short`, a child's name is only shown in its short form, in everything that's printed
+    or saved, file names included. Only error messages quote full names.
 
 ## Other rules
+- A ticket is made from the full name as it's compared, so two spellings of one name have one ticket.
+- Invisible characters count in a seed, as in a title. A seed that has nothing else is empty.
+- An initial skips punctuation, so Ali 'Umar is "Ali U". If the last word has no letter, its first
+  visible character stands in. The first word keeps any invisible characters, and the initial doesn't.
+- A short name also gets its number if it's a group's name or another child's full name. If the
+  numbered name is one of those too, the number is repeated.
+- A short name without its number finds a child if it can only mean one. A full name always wins.
 - Whenever sign-up order or the lottery decided a seat, the explanation says so.
 - An entry in a club's priorities uses up its rank even if it covers nobody new, as an empty group
   does.
