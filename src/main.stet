@@ -4,7 +4,6 @@ import io
 import system
 import ./film
 import ./matching
-import ./names
 import ./school { School }
 import ./school_file
 import ./site
@@ -25,20 +24,22 @@ Command is cli.Cli
 // Each case holds the message for the user.
 type Failure = bad_input(Text) | read_failed(Text) | write_failed(Text)
 
-// Every command gets its school here, so none can show a name without its direction mark.
-fn load(file: cli.File) -> School {
+fn read_school(file: cli.File) -> School {
   text = io.read_text(file.path()) catch e { fail Failure.read_failed("{e}") }
-  school = school_file.parse(text) catch mistake {
+  school_file.parse(text) catch mistake {
     fail Failure.bad_input("line {mistake.line}: {mistake.message}")
   }
-
-  school.for_display()
 }
 
-fn find_applicant(school: School, name: Str) -> Size {
-  key = names.key(name)
-  school.applicants.find_where(applicant => names.key(applicant.name) == key)
+// Every command gets its school from one of these two, so none can show a name without its
+// direction mark, or in full if it should be short.
+fn load(file: cli.File) -> School { read_school(file).for_display() }
+
+fn load_with_hero(file: cli.File, name: Str) -> (School, Size) {
+  school = read_school(file)
+  hero = school.find_applicant(name)
     else fail Failure.bad_input("there is no applicant named \"{name}\"")
+  (school.for_display(), hero)
 }
 
 fn print(text: Str) {
@@ -73,8 +74,7 @@ fn carry_out(command: Command) {
       print(summary.report(school, matching.run(school)))
     }
     :story(file, name) => {
-      school = load(file)
-      hero = find_applicant(school, name)
+      (school, hero) = load_with_hero(file, name)
       print(story.tell(school, matching.run(school), hero).text())
     }
     :lottery(file) => {
@@ -88,8 +88,7 @@ fn carry_out(command: Command) {
       print(film.overview(school, run, film.labels_of(school, run)))
     }
     :replay(file, name) => {
-      school = load(file)
-      hero = find_applicant(school, name)
+      (school, hero) = load_with_hero(file, name)
       run = matching.run(school)
       print(film.replay(school, run, film.labels_of(school, run), hero))
     }

@@ -4,13 +4,15 @@ import unicode
 // Two names are the same if their keys are. Accents count, but case, spacing and the invisible
 // characters don't. Those go first, since one can keep two spaces, or a letter and its accent,
 // apart.
-pub fn key(name: Str) -> Text {
-  var visible = ""
-  for char in name.chars {
-    if not unicode.is_default_ignorable(char) { visible.push_char(char) }
+pub fn key(name: Str) -> Text { unicode.name_key(unicode.words(visible(name)).join(" ")) }
+
+pub fn visible(text: Str) -> Text {
+  var kept = ""
+  for char in text.chars {
+    if not unicode.is_default_ignorable(char) { kept.push_char(char) }
   }
 
-  unicode.name_key(unicode.words(visible).join(" "))
+  kept
 }
 
 // Whether the name has nothing that counts.

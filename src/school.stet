@@ -3,7 +3,9 @@
 // positions in the three lists.
 import ./direction
 import ./lottery { Lottery }
+import ./names
 import ./promises
+import ./short_names
 import ./wording
 import ./words
 
@@ -32,6 +34,7 @@ pub data School {
   clubs: List<Club>,
   groups: List<Text> = [],  // their names
   lottery: Lottery? = none,
+  has_short_names: Bool = false,
 }
   where every applicant in applicants {
     every club in applicant.choices { club < clubs.size }
@@ -51,11 +54,25 @@ pub fn School.entry_name(self, entry: Priority) -> Text {
   }
 }
 
-// The same school, with names that keep their places in a sentence, wherever it's shown.
+// What each applicant is called wherever they're shown.
+fn School.shown_names(self) -> List<Text> {
+  full_names = @applicants.map(applicant => applicant.name)
+  if @has_short_names { full_names.map(name => short_names.shorten(name)) } else { full_names }
+}
+
+// Finds an applicant by their name in the file, or as it's shown.
+pub fn School.find_applicant(self, name: Str) -> Size? {
+  key = names.key(name)
+  @applicants.find_where(applicant => names.key(applicant.name) == key)
+    else @shown_names().find_where(shown => names.key(shown) == key)
+}
+
+// The same school as families see it. Its children's names are short if the file asks for that, and
+// every name keeps its place in a sentence.
 pub fn School.for_display(self) -> School {
   claim result.applicants.size == @applicants.size and result.clubs.size == @clubs.size
   claim every at, applicant in @applicants {
-    result.applicants[at].name == direction.closed(applicant.name)
+    (@has_short_names or result.applicants[at].name == direction.closed(applicant.name))
       and result.applicants[at].choices == applicant.choices
       and result.applicants[at].groups == applicant.groups
   }
@@ -70,12 +87,16 @@ pub fn School.for_display(self) -> School {
   claim result.groups.size == @groups.size and result.lottery == @lottery
   claim every at, group in @groups { result.groups[at] == direction.closed(group) }
 
+  shown = @shown_names()
   School {
     title: @title,
-    applicants: @applicants.map(one => Applicant { ..one, name: direction.closed(one.name) }),
+    applicants: List.filled_by(@applicants.size, at => {
+      Applicant { ..@applicants[at], name: direction.closed(shown[at]) }
+    }),
     clubs: @clubs.map(one => Club { ..one, name: direction.closed(one.name) }),
     groups: @groups.map(group => direction.closed(group)),
     lottery: @lottery,
+    has_short_names: @has_short_names,
   }
 }
 

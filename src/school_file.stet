@@ -2,6 +2,7 @@
 //
 //     title: Maple Street School
 //     lottery: spring 2027
+//     names: short
 //     group Year 6: Ada, Ben
 //     club Chess, 2 seats: Ben, Year 6
 //     limit Chess: Year 6
@@ -188,7 +189,7 @@ pub fn parse(text: Str) -> School {
     }
   }
 
-  var title: Text? = none, seed: Text? = none, capacities = List<Size>()
+  var title: Text? = none, seed: Text? = none, has_short_names = false, capacities = List<Size>()
   var clubs = Register { kind: "club" }, applicants = Register { kind: "applicant" }
   var groups = Register { kind: "group" }, limits = Register { kind: "limit for" }
   for index, raw in text.trim_prefix("\u{feff}").lines() {
@@ -215,6 +216,17 @@ pub fn parse(text: Str) -> School {
         if names.is_blank(rest) { fail Mistake { line, message: "a lottery needs a seed" } }
         seed = read_words(line, rest)
       }
+      "names" if subject.is_blank() => {
+        if has_short_names {
+          fail Mistake { line, message: "there is already a names line" }
+        }
+
+        if unicode.lower(unicode.trim(rest)) != "short" {
+          fail Mistake { line, message: "a names line can only be \"names: short\"" }
+        }
+
+        has_short_names = true
+      }
       "club" => {
         (name, seats) = subject.cut_last(',')
         capacity = read_capacity(seats else "") else fail Mistake {
@@ -230,7 +242,7 @@ pub fn parse(text: Str) -> School {
       "limit" => limits.add(line, subject, rest)
       else => fail Mistake {
         line,
-        message: "a line has to start with club, applicant, group, limit, lottery, title or #",
+        message: "a line has to start with club, applicant, group, limit, lottery, names, title or #",
       }
     }
   }
@@ -256,6 +268,7 @@ pub fn parse(text: Str) -> School {
     }),
     groups: groups.entries.map(entry => entry.name),
     lottery: seed.map(words => lottery.draw(words, applicants.entries.map(entry => entry.name))),
+    has_short_names,
   }
 
   prove every at, club in school.clubs { club.name == clubs.entries[at].name }

@@ -36,7 +36,7 @@ fn complaint(text: Str) -> Text {
 test "each mistake is reported with its line" {
   expect complaint("\napplicant Ada") == "2: this line needs a colon"
   expect complaint("pupil Ada:")
-    == "1: a line has to start with club, applicant, group, limit, lottery, title or #"
+    == "1: a line has to start with club, applicant, group, limit, lottery, names, title or #"
   expect complaint("title: a\ntitle: b") == "2: there is already a title"
   expect complaint("applicant :") == "1: a name is missing"
   expect complaint("club Go, 1 seat:\napplicant Ada: Go,") == "2: a name is missing"
@@ -102,6 +102,14 @@ test "a seed is read as a title is, and there's only one" {
   expect complaint("lottery: a\nlottery: a") == "2: there is already a lottery"
   expect complaint("lottery: a\u{200e}") == "1: this line has a control character"
   expect complaint("lottery Chess: a").starts_with("1: a line has to start with")
+}
+
+test "there's one names line at most, and it says short, whatever its case and spacing" {
+  expect parse(each("names: short", "Names:   SHORT ", " NAMES :\tShort\u{a0}")).has_short_names
+  expect complaint("\nnames:{each("", " initials", " full", " short names", " short: yes")}")
+    == `2: a names line can only be "names: short"`
+  expect complaint("names: short\n\nnames: short") == "3: there is already a names line"
+  expect complaint("names Ada: short").starts_with("1: a line has to start with")
 }
 
 test "a direction mark is dropped from a name, but other control characters are mistakes" {

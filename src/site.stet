@@ -39,9 +39,10 @@ fn story_section(school: School, run: Run, applicant: Size) -> Html {
 fn lottery_section(school: School) -> Html {
   drawn = school.lottery else return ""
   lines: List<Html> = summary.draw_lines(school, drawn).map(line => "<li>{line}</li>\n")
+  name = if school.has_short_names { "full name" } else { "name" }
   """
     <h2>Lottery: {drawn.seed}</h2>
-    <p>One draw breaks the ties at every club. A child's ticket is the SHA-256 of the seed above, a colon and their name in lower case. The lowest ticket is drawn first.</p>
+    <p>One draw breaks the ties at every club. A child's ticket is the SHA-256 of the seed above, a colon and their {name} in lower case. The lowest ticket is drawn first.</p>
     <ul style="columns: 14em; list-style: none; padding: 0">{lines}</ul>
 
     """

@@ -1,3 +1,4 @@
+import ./lottery
 import ./matching
 import ./samples
 
@@ -6,6 +7,19 @@ fn contents(page: Str, tag: Str) -> List<Text> {
   page.split_text("<{tag}>")
     .list()[1..]
     .map(part => part.cut_text("</{tag}>").0.replace("&#39;", "'"))
+}
+
+test "the note on tickets only says full name if names are short" {
+  (has_short_names, name) = each((false, "name"), (true, "full name"))
+  school = School {
+    title: "",
+    applicants: [],
+    clubs: [],
+    lottery: lottery.draw("7", []),
+    has_short_names,
+  }
+
+  expect index(school, matching.run(school)).contains("a colon and their {name} in lower case.")
 }
 
 test "the page has the outcome, the draw, and each applicant's own place, replay and story" (
