@@ -37,9 +37,13 @@ fn load(file: cli.File) -> School { read_school(file).for_display() }
 
 fn load_with_hero(file: cli.File, name: Str) -> (School, Size) {
   school = read_school(file)
-  hero = school.find_applicant(name)
-    else fail Failure.bad_input("there is no applicant named \"{name}\"")
-  (school.for_display(), hero)
+  match school.applicants_named(name) {
+    [hero] => (school.for_display(), hero)
+    [] => fail Failure.bad_input("there is no applicant named \"{name}\"")
+    several => fail Failure.bad_input(
+      "\"{name}\" is short for {school.names_of(several)}, so give the full name"
+    )
+  }
 }
 
 fn print(text: Str) {

@@ -478,6 +478,31 @@ test "with short names, the file and its mistakes still have full ones" with sce
   })
 }
 
+test "two children with one short name are told apart by their positions" with scenarios {
+  school = """
+    names: short
+    club Chess, 1 seat: Ada Lindqvist
+    applicant Ada Lee: Chess
+    applicant Ben Okafor:
+    applicant Ada Lindqvist: Chess
+    """
+  expected = """
+    Ada L #1 asks for Chess.
+    Round 1: Ada L #1 tries Chess (1st choice) and is refused, since Ada L #3 has its only seat. Chess ranks Ada L #3 1st, and doesn't list Ada L #1.
+    Ada L #1 has no choices left, and gets no place.
+    Chess ends with Ada L #3, who is ahead of Ada L #1 there.
+
+    """
+  message = "spots: \"Ada L\" is short for Ada Lee and Ada Lindqvist, so give the full name\n"
+  with_school(school, () => {
+    expect run_command("story school 'Ada Lee'") == CommandResult { stdout: expected }
+    expect run_command("story school 'ada l #1'") == CommandResult { stdout: expected }
+    expect run_command("replay school 'Ada L #3'").stdout.contains("Ada L #3 gets Chess")
+    expect run_command("{each("story", "replay")} school 'Ada L'")
+      == CommandResult { exit_code: 1, stderr: message }
+  })
+}
+
 test "with short names, nothing that's published has a surname" with scenarios {
   school = """
     title: Spring Term Clubs

@@ -57,14 +57,19 @@ pub fn School.entry_name(self, entry: Priority) -> Text {
 // What each applicant is called wherever they're shown.
 fn School.shown_names(self) -> List<Text> {
   full_names = @applicants.map(applicant => applicant.name)
-  if @has_short_names { full_names.map(name => short_names.shorten(name)) } else { full_names }
+  if @has_short_names { short_names.distinct(full_names, @groups) } else { full_names }
 }
 
-// Finds an applicant by their name in the file, or as it's shown.
-pub fn School.find_applicant(self, name: Str) -> Size? {
+// The applicants whom a name could mean: the one who has it in the file, or is shown by it, or else
+// all of those who are shown by it with a number.
+pub fn School.applicants_named(self, name: Str) -> List<Size> {
   key = names.key(name)
-  @applicants.find_where(applicant => names.key(applicant.name) == key)
+  exact = @applicants.find_where(applicant => names.key(applicant.name) == key)
     else @shown_names().find_where(shown => names.key(shown) == key)
+  if exact is some(applicant) { return [applicant] }
+  if not @has_short_names { return [] }
+  everyone: List<Size> = List.filled_by(@applicants.size, at => at)
+  everyone.filter(at => names.key(short_names.shorten(@applicants[at].name)) == key)
 }
 
 // The same school as families see it. Its children's names are short if the file asks for that, and

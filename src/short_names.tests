@@ -27,3 +27,14 @@ test "invisible characters are neither letters nor words" {
   )
   expect shorten(name) == expected
 }
+
+test "only a short name that could mean someone else gets a number" {
+  expect distinct(["Ada Lee", "Ben Okafor", "ADA de la lune", "Ada", "Ada Łoś"], ["Year 6"])
+    == ["Ada L #1", "Ben O", "ADA l #3", "Ada", "Ada Ł"]
+  expect distinct(["Zoë Öz", "Zoe\u{308} O\u{308}m"], []) == ["Zoë Ö #1", "Zoe\u{308} O\u{308} #2"]
+  expect distinct(["Ada L", "Ada Lee"], []) == ["Ada L #1", "Ada L #2"]
+  expect distinct(["Ada Lee", "Red Barron"], ["red b"]) == ["Ada L", "Red B #2"]
+  expect distinct(["Jo ßa", "Jo Ss"], []) == ["Jo ß #1", "Jo S"]
+  expect distinct(["Ada Lee", "Ada Li", "Ada L #1"], ["Ada L #2"])
+    == ["Ada L #1 #1", "Ada L #2 #2", "Ada #"]
+}

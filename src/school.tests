@@ -1,0 +1,64 @@
+import random
+import ./matching
+import ./samples
+import ./school_file
+
+// Many of these share a short name, or are another's short or numbered one.
+fn confusing_names(edit rng: random.Rng, count: Size) -> List<Text> {
+  firsts: List<Text> = ["Ada", "ADA", "A\u{ad}da", "مريم"]
+  lasts: List<Text> = [
+    "",
+    "L",
+    "Lee",
+    "li",
+    "de Luca",
+    "\u{200b}Lam",
+    "ßa",
+    "Ss",
+    "حداد",
+    "حسن",
+    "L #1",
+    "L #2",
+    "L #3",
+  ]
+  var found = Map<Text, Text>()
+  while found.size < count {
+    name = "{firsts[rng.below(firsts.size)]} {lasts[rng.below(lasts.size)]}".trim()
+    found[names.key(name)] = name
+  }
+
+  found.values()
+}
+
+type ChildCount = Int where 1 <= it <= 20
+
+test "a child is found by their full name and as they're shown, and is never shown as a group" (
+  seed: u32,
+  count: ChildCount,
+) {
+  var rng = random.new(seed)
+  drawn = confusing_names(edit rng, count + 2)
+  lines = drawn[..2].map(name => "group {name}:") + drawn[2..].map(name => "applicant {name}:")
+  school = school_file.parse("names: short\n{lines.join("\n")}")
+  for at, shown in school.for_display().applicants {
+    expect school.applicants_named(shown.name) == [at]
+    expect school.applicants_named(school.applicants[at].name) == [at]
+    expect school.applicants_named(short_names.shorten(school.applicants[at].name)).size > 0
+    expect not school.groups.any(group => names.key(group) == names.key(shown.name))
+  }
+}
+
+test "short names change neither the draw nor anything that happens in the run" (seed: u32) {
+  var rng = random.new(seed), school = samples.busy_school(seed)
+  full_names = confusing_names(edit rng, school.applicants.size)
+  school = School {
+    ..school,
+    applicants: List.filled_by(full_names.size, at => {
+      Applicant { ..school.applicants[at], name: full_names[at] }
+    }),
+    lottery: school.lottery.map(drawn => lottery.draw(drawn.seed, full_names)),
+  }
+
+  shown = School { ..school, has_short_names: true }.for_display()
+  expect shown.lottery == school.lottery and matching.run(shown) == matching.run(school)
+}
