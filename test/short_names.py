@@ -1,0 +1,94 @@
+#!/usr/bin/env python3
+"""Checks that "names: short" changes the children's names everywhere, and changes nothing else."""
+import os
+import random
+import re
+import subprocess
+import sys
+import tempfile
+from collections import Counter
+from pathlib import Path
+
+sys.dont_write_bytecode = True  # The helpers are in the project's own folder.
+import textbook
+from player import Film
+from textbook import Club, School
+
+FIRST_NAMES = ["Ada", "Mary-Jo", "Elena de la", "Maximiliana-Josephine", "مريم"]
+SURNAMES = ["Lindqvist", "Lopez", "Okafor", "Öz-Smith", "nguyen", "حداد", "حسن"]
+
+
+def shown_names(names):
+    words = map(str.split, names)
+    short = [f"{each[0]} {each[-1][0]}" if each[1:] else each[0] for each in words]
+    counts = Counter(short)
+    shown = [f"{each} #{at}" if counts[each] > 1 else each for at, each in enumerate(short, 1)]
+    return dict(zip(names, shown))
+
+
+def renamed(school, new_names):
+    def each(names):
+        return [new_names.get(name, name) for name in names]
+
+    return school._replace(
+        clubs={club: Club(seats, each(listed)) for club, (seats, listed) in school.clubs.items()},
+        rankings=dict(zip(each(school.rankings), school.rankings.values())),
+        groups={group: each(members) for group, members in school.groups.items()},
+    )
+
+
+def spots(*arguments):
+    return subprocess.check_output([os.environ["PROGRAM"], *arguments]).decode()
+
+
+def save_short(school):
+    textbook.save(school, "short")
+    with open("short", "a", encoding="utf-8") as file:
+        print("names: short", file=file)
+
+
+def published(path):
+    site = Path(tempfile.mkdtemp(dir="."))
+    spots("publish", path, site)
+    return {each.name: each.read_text(encoding="utf-8") for each in site.iterdir()}
+
+
+def check_printed(school, shown):
+    """The result and the draw are those of the file without the line, name for name."""
+    textbook.save(school, "full")
+    for command in ["result", "lottery"] if school.seed else ["result"]:
+        full, short = (spots(command, path).replace("\u200e", "") for path in ("full", "short"))
+        pieces = re.split("(: |, | and |\n)", full)
+        assert short == "".join(shown.get(piece, piece) for piece in pieces), command
+
+
+def check_school(school):
+    shown = shown_names(school.rankings)
+    save_short(school)
+    check_printed(school, shown)
+    site = published("short")
+    for name, text in site.items():
+        assert not re.search("|".join(SURNAMES), name + text, re.IGNORECASE), name
+    figures = Film(site["matching.svg"].encode()).figures.values()
+    tags = {" ".join(line.text for line in each.iterfind("g/text[@font-size='12']")) for each in figures}
+    assert len(tags) == len(shown), tags
+
+    # Only a ticket needs the full name, so otherwise it's as if the short ones had been typed.
+    if not school.seed:
+        textbook.save(renamed(school, shown), "typed")
+        assert site == published("typed")
+
+
+def school_of(seed, names, club_count, most_seats):
+    school = textbook.random_school(seed, len(names), club_count, most_seats, 5)
+    return renamed(textbook.with_rules(seed, school), dict(zip(school.rankings, names)))
+
+
+NAMES = ["Femi"] + [f"{first} {last}" for first in FIRST_NAMES for last in SURNAMES]
+for seed in range(30):
+    check_school(school_of(seed, random.Random(seed).sample(NAMES, 3 + seed), 5, 4))
+
+# Numbering stays quick when a whole large school shares one short name.
+large = school_of(1, [f"Ada L{number}" for number in range(100_000)], 5, 10_000)
+save_short(large)
+check_printed(large, shown_names(large.rankings))
