@@ -56,6 +56,13 @@ pub fn School.entry_name(self, entry: Priority) -> Text {
 
 // What each applicant is called wherever they're shown.
 fn School.shown_names(self) -> List<Text> {
+  claim result.size == @applicants.size
+  claim if @has_short_names {
+    short_names.is_unambiguous(result, @applicants.map(applicant => applicant.name), @groups)
+  } else {
+    every at, applicant in @applicants { result[at] == applicant.name }
+  }
+
   full_names = @applicants.map(applicant => applicant.name)
   if @has_short_names { short_names.distinct(full_names, @groups) } else { full_names }
 }
@@ -77,9 +84,15 @@ pub fn School.applicants_named(self, name: Str) -> List<Size> {
 pub fn School.for_display(self) -> School {
   claim result.applicants.size == @applicants.size and result.clubs.size == @clubs.size
   claim every at, applicant in @applicants {
-    (@has_short_names or result.applicants[at].name == direction.closed(applicant.name))
+    result.applicants[at].name == direction.closed(@shown_names()[at])
       and result.applicants[at].choices == applicant.choices
       and result.applicants[at].groups == applicant.groups
+  }
+
+  claim if not @has_short_names {
+    every at, applicant in @applicants {
+      result.applicants[at].name == direction.closed(applicant.name)
+    }
   }
 
   claim every at, club in @clubs {
