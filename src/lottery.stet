@@ -36,5 +36,14 @@ pub fn draw(seed: Str, entrants: [Text]) -> Lottery {
   order.sort_by(applicant => lots[applicant])
   var positions: List<Size> = List.filled(order.size, 0)
   for position, applicant in order { positions[applicant] = position }
+
+  // Each child's position leads back to them in the sorted order, so a lower lot comes earlier.
+  prove every applicant, position in positions { order.get(position) == applicant }
+  prove every one in 0..lots.size {
+    every other in 0..lots.size {
+      if lots[one] < lots[other] { positions[one] < positions[other] }
+    }
+  }
+
   Lottery { seed, order, positions }
 }
