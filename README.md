@@ -29,9 +29,9 @@ A story reads like this:
 
     Round 5: Chess has no free seat left for Elena, and bumps Mateo, the lowest of those it held. Elena takes the seat. Chess ranks Elena 2nd and Mateo 4th.
 
-The exit code is 1 for a mistake in the file, an unknown applicant or `lottery` on a file without
-one. It's 2 for a wrong command line or a file that can't be read, and 3 if the output can't be
-written.
+The exit code is 1 for a mistake in the file, a name that means no applicant or several, or `lottery`
+on a file without one. It's 2 for a wrong command line or a file that can't be read, and 3 if the
+output can't be written.
 
 ## The organizer's file
 
@@ -51,9 +51,9 @@ lottery, ties go by *sign-up order*, which is the order of the `applicant` lines
 
 In the file and on the command line, names are compared without their case, extra spaces or
 invisible characters (Unicode's default-ignorable ones, such as a zero-width space). So you can
-paste a name from any story, result or page. Accents still count: Zoe and Zoë are two children, and
-so are İpek and ipek. So are two names that are spelled with look-alike letters from different
-alphabets.
+paste a name from any story, result or page, except that the file takes no short names (see below).
+Accents still count: Zoe and Zoë are two children, and so are İpek and ipek. So are two names that
+are spelled with look-alike letters from different alphabets.
 
 There's no limit on size, but the pictures are easiest to follow with a few dozen applicants. With
 2,000 applicants and 50 clubs, `animate` takes under a second, and the sizes depend on how many
@@ -86,13 +86,35 @@ can have one limit, which lists one or more groups and no children.
 The **lottery** is one draw that breaks the ties at every club. Its *seed* is the text after the
 colon, with extra spaces dropped. `spots lottery` prints the seed and the draw, and the published
 page has them too. Whoever picks the seed could try several, so pick it where families can see, for
-example with dice, once the names are final.
+example with dice, once the names are final. **Type the seed rather than pasting it.** Pasted text
+can bring invisible characters, which count in a seed, so a family who typed what they see would get
+other tickets.
+
+### Short names, for a website
+
+This line is optional, can go anywhere in the file, and can only be there once:
+
+    names: short
+
+With it, a child is shown by the first word of their name and the first letter of the last, as it's
+written. Ada Lee is "Ada L", Elena de la Cruz is "Elena C", and Femi stays "Femi". That goes for
+`result`, `story`, `lottery`, the pictures, the published page and the replays' file names, such as
+replay-1-ada-l.svg. It never changes who gets which spot, or the draw. Clubs, groups, the title and
+the seed stay whole, so keep children's surnames out of those.
+
+Keep writing full names in the file. Error messages still quote them, and lottery tickets are still
+made from them. `story` and `replay` take either form.
+
+If two children would have the same short name, each gets their position among the `applicant` lines,
+as in "Ada L #1" and "Ada L #3". So does a child whose short name is a group's name or another
+child's full name. Tell those families which number is theirs: `spots story school.txt "Ada Lee"`
+shows it. The numbers follow the lines, so they can change if you edit the file.
 
 ## Checking a lottery ticket
 
-A child's ticket is the SHA-256 of the seed, a colon and their name, in UTF-8. The lowest ticket is
-drawn first. Write the seed just as it's published, capitals included. Write the name in lower case,
-with single spaces and no invisible characters. On a Mac, use `shasum -a 256` for `sha256sum`.
+A child's ticket is the SHA-256 of the seed, a colon and their full name, in UTF-8. The lowest ticket
+is drawn first. Write the seed just as it's published, capitals included. Write the name in lower
+case, with single spaces and no invisible characters. On a Mac, use `shasum -a 256` for `sha256sum`.
 
     $ printf '%s' "spring 2027:ada lee" | sha256sum
     a7edf682df2957cf2509a02cac2cb074c4c6ff8453c4a6403981bd461ac84c4d  -
@@ -118,6 +140,10 @@ The file:
 - A lottery draws every applicant once. Which of two children is drawn first depends only on the seed
   and their two names, so no other child and no order of the lines can change it. That it goes by the
   SHA-256 described above is only tested.
+- With short names, no child's short name, with its number if it has one, compares as the same as
+  another child's, another child's full name or a group's name.
+- Shortening the names leaves everyone's choices and groups, the clubs' seats, priorities and limits,
+  and the draw as they were. That the outcome is then the same is only tested.
 
 The matching:
 
@@ -162,6 +188,8 @@ These are only tested:
 
 - Reading the file into rankings, priorities, groups, limits and a seed, what's ignored when names
   are compared, and finding the applicant whom a command names.
+- How a name is shortened, that it's only numbered if it has to be, and that no surname is published.
+  test/short_names.py checks those on generated schools.
 - That with a lottery, reordering the file's lines doesn't change who gets which spot.
 - The rest of the words: a story's opening line, the "Round 5:" before a chapter, each club's line
   in the results and the count of rounds. These, and the way that the sentences are put together in
