@@ -133,15 +133,15 @@ compared in another form (Unicode's case folding), so write ß as ss, and a fina
 These are proved for every school. src/promises.stet has the exact statements about the matching,
 and src/wording.stet has each sentence beside what makes it true.
 
-The file:
+The names and the draw:
 
-- A file that's accepted has no two applicants, no two clubs and no two groups whose names compare as
-  the same, and no group with an applicant's name. The comparison itself is only tested.
-- A lottery draws every applicant once. Which of two children is drawn first depends only on the seed
-  and their two names, so no other child and no order of the lines can change it. That it goes by the
-  SHA-256 described above is only tested.
-- With short names, no child's short name, with its number if it has one, compares as the same as
-  another child's, another child's full name or a group's name.
+- No two applicants, no two clubs and no two groups have the same name, and no group has an
+  applicant's.
+- A lottery draws every applicant once, with the lowest ticket first. A ticket depends only on the
+  seed and the child's name. That it's the SHA-256 described above, and so differs from child to
+  child, is only tested.
+- With short names, no child is shown by another child's name, short or full, or by a group's. A
+  number counts as part of the name, so "Ada L #1" and "Ada L #3" differ.
 - Shortening the names leaves everyone's choices and groups, the clubs' seats, priorities and limits,
   and the draw as they were. That the outcome is then the same is only tested.
 
@@ -167,11 +167,11 @@ The words:
 
 - A story has one chapter for each recorded event in which its applicant tried a club or was bumped,
   in order, and no other chapters.
-- Each chapter names the people, the club and the choice of its event, and its reason is true. The
-  ranks are the club's own, with the winner's first, and each names its group if it has one.
-  "Doesn't list" is only said of someone whom no entry covers. Only a tie is put down to the lottery,
-  with both children's real places in the draw, or to sign-up order if there's no lottery. A closed
-  club always gives its limit as the reason.
+- Each chapter names the right children, club and choice, and gives the true reason.
+- The ranks in a reason are the club's own, with the winner's first, and each names its group if it
+  has one. "Doesn't list" is only said of someone whom no entry covers.
+- Only a tie is put down to the lottery, with both children's real places in the draw, or to sign-up
+  order if there's no lottery. A closed club always gives its limit as the reason.
 - A story's closing lines give the applicant's real place, or say that there's none. Then each club
   that they missed, unless it has no seats or is closed to them, has a line with its members or their
   number, and all of those are ahead of the applicant there.
@@ -180,16 +180,19 @@ The words:
 - Each line of the draw, as in "3rd: Ada", names the child who was drawn in that place.
 - No command can tell a story or give results from a run that isn't true of that school.
 
-The other proofs start once the file has been read, so a child who's entered under two spellings
-counts as two applicants. They stop at those sentences, and don't cover putting them on a page or in
-a picture. They take Stet's libraries as correct.
+All of these are about the school as the program read it. Reading the file is only tested, and so is
+deciding when two names are the same. A child who's entered under two spellings counts as two
+applicants, and can get two places. The proofs stop at the sentences above, and don't cover putting
+them on a page or in a picture. They take Stet's libraries as correct.
 
 These are only tested:
 
-- Reading the file into rankings, priorities, groups, limits and a seed, what's ignored when names
-  are compared, and finding the applicant whom a command names.
-- How a name is shortened, that it's only numbered if it has to be, and that no surname is published.
-  test/short_names.py checks those on generated schools.
+- That every line of the file is read correctly or refused, so that no child, club, seat or choice is
+  lost, and that sign-up order is the order of the lines.
+- Finding the applicant whom a command names.
+- How a name is shortened, that it's only numbered if it has to be, and that only the short form is
+  published. test/short_names.py checks those on generated schools. A short form can still have a
+  surname in it: Nguyen Van An is "Nguyen A", and a name with no space, such as 김민수, stays whole.
 - That with a lottery, reordering the file's lines doesn't change who gets which spot.
 - The rest of the words: a story's opening line, the "Round 5:" before a chapter, each club's line
   in the results and the count of rounds. These, and the way that the sentences are put together in
@@ -206,7 +209,8 @@ These are only tested:
   test/labels.py checks that on generated schools, with the program's own estimates of Arial's
   widths. That no two labels are alike is also checked on every run that has to change one.
 - That the film's last page has every club's line and "Without a place" in full, in a picture that's
-  only taller when it has to be. test/last_page.py checks that on generated schools.
+  only taller when it has to be. test/last_page.py checks that on generated schools. In a browser,
+  wide letters such as Cyrillic capitals can still run past the picture's edge.
 - That names in right-to-left scripts, such as Arabic and Hebrew, keep their places in a sentence in
   the pictures, the page and what's printed. test/direction.py checks that by Unicode's rules, and
   pastes the printed names back.
