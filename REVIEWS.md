@@ -50,3 +50,65 @@ Each of these follows the ticket or README.md, but could hurt a family.
 4. **A child's number can pass to their namesake.** "Ada L #1" and "Ada L #2" follow the lines, so
    after an edit and a new `publish`, a family that was told its number may read the other Ada's
    place, with nothing on the page to tell them. README.md warns only that numbers can change.
+
+## 2027-01-09, a second look
+
+Two bugs, one rare and one cosmetic, and two more questions for the owner. No wrong place or draw was
+found. The code is as it was for the review above, so all of that still stands.
+
+### What was tried
+
+- 200 films and replays, played by Chromium itself. After every round, on the first showing and on a
+  repeat, the benches agreed with a separate model. The page at a phone's width, and at five sizes of
+  school. Hebrew, Cyrillic and long names on signs and tags.
+- 12,000 schools whose clubs and children have nearly alike or odd names. Nothing crashed, and no two
+  labels were the same. For the 6,014 without `names: short`, `result`, `story`, `animate` and
+  `replay` printed just what they did before that ticket.
+- Names that look like options or paths, odd file and folder names, a full output device, other
+  encodings and line endings, a file cut at every byte, and a folder replaced during `publish`.
+- 5,000 nearly alike names, 300 choices each, and 100 overlapping groups. `result`, `animate` and
+  `replay` each took under a second.
+
+### Bug: two `publish` runs can mix, putting full names on a site with short ones
+
+An organizer starts `publish`, sees that `names: short` is missing, and pauses it with Ctrl-Z. They
+delete the folder and publish again, and later the first run is resumed. This writes about 3 GB:
+
+    { echo 'club Chess, 500 seats:'; seq -f 'applicant Kid%g Lee: Chess' 2000; } > full.txt
+    { echo 'names: short'; cat full.txt; } > short.txt
+    spots publish full.txt site & first=$!
+    sleep 1; kill -STOP $first; rm -r site
+    spots publish short.txt site
+    kill -CONT $first; wait $first
+
+The first run should fail, or at least leave the new folder alone. README.md says that two runs are
+never mixed, and that a folder with its index.html has every picture. In 10 tries of 10, both runs
+exited with 0. The finished site gained over 1,500 replays with surnames, and its index.html was
+replaced by one with full names and over 350 dead links.
+
+It's rare, since the first run has to be alive when its folder is replaced. Without the pause,
+`mv site old` and an immediate second `publish` mixed the runs in 2 tries of 20. And `rm site/*` during
+a run leaves an index.html with no film and hundreds of dead links, again with exit code 0.
+
+### Bug: a Hebrew name's last apostrophe is drawn before its first letter
+
+    applicant ג'ורג':
+
+That's George, typed with plain apostrophes. Run `publish`, and look at the page or the film in a
+browser. The last apostrophe belongs after the last letter, at the name's left end, since it's part
+of the spelling. Chromium draws it at the right end, so the name reads as if it began with one. The
+same happens to the group `כיתה ו'` (Year 6), and to the "…" of a Hebrew club's name that's cut short.
+
+### For the owner to decide
+
+1. **With a lottery, strangers can work out the surnames that `names: short` hides.** The page gives
+   the seed, the whole draw and the recipe for a ticket, so anyone can test whether a guessed surname
+   fits a child's place in the draw. In three made-up schools of 400, a short script had only
+   index.html and a list of 1,000 surnames, which covered four children in five. It got 257, 262 and
+   282 surnames right, where chance gives about 7. It got 63 in a school of 120, and 3 in one of 30.
+   This follows the ticket, but nothing warns the organizer. Should the public page leave out the
+   seed when names are short, or should README.md warn of it?
+2. **A large school's page is slow, because the film plays at its top.** In Chromium with no GPU, the
+   page for 2,000 children took 11 s to load and then drew 2 frames a second. For 1,000 it was 3 s
+   and 5 frames, and for 400 under 1 s and 20 frames, though by then the film is too small to read.
+   Should a large school's page only link to the film?
