@@ -1,13 +1,7 @@
 # Notes
 
 ## Open questions about the spec
-- **What should two children be called if both would be "Ada L"?** The ticket on short names doesn't
-  say, and rules 4, 7 and 9 need them told apart. We add each one's position among the `applicant`
-  lines, as a tag does: "Ada L #1" and "Ada L #3". More letters would be easier for a family to
-  recognize, but could spell out a surname, as in "Ada Li".
-- **May the file's lists use a short name?** We take "I still write full names in the file" to mean
-  no, so a short name that's pasted there is a mistake. Otherwise a list could change its meaning
-  when a child is added or the lines are reordered.
+None.
 
 ## Rules that must always hold
 1. No club ever holds more applicants than it has seats.

@@ -108,7 +108,7 @@ made from them. `story` and `replay` take either form.
 If two children would have the same short name, each gets their position among the `applicant` lines,
 as in "Ada L #1" and "Ada L #3". So does a child whose short name is a group's name or another
 child's full name. Tell those families which number is theirs: `spots story school.txt "Ada Lee"`
-shows it. The numbers follow the lines, so they can change if you edit the file.
+shows it.
 
 ## Checking a lottery ticket
 
@@ -127,6 +127,16 @@ Ada Lee, whoever else applies. Any SHA-256 tool will do, so long as it adds no l
 Type the name rather than pasting it, since a pasted Arabic or Hebrew name ends with an invisible
 mark. Keep its accents, each as one character with its letter (Unicode's NFC). A few letters are
 compared in another form (Unicode's case folding), so write ß as ss, and a final ς as σ.
+
+## Limits
+
+- A short name keeps a surname that comes first, is one written syllable, or has no space beside it.
+  Nguyen Van An is "Nguyen A", and 민수 김, 김민수 and J.Smith stay whole.
+- After an edit, a child's number can pass to their namesake, since the numbers follow the lines.
+  "Ada L #1" may then be the other Ada, so tell both families again.
+- A Hebrew name's final apostrophe is drawn at the wrong end, before the name's first letter.
+- A large school's page is slow, because the film plays at its top. In Chromium with no GPU, it took
+  3 seconds to load for 1,000 children, and 11 for 2,000.
 
 ## What's proved, and what's tested
 
@@ -192,7 +202,7 @@ These are only tested:
 - Finding the applicant whom a command names.
 - How a name is shortened, that it's only numbered if it has to be, and that only the short form is
   published. test/short_names.py checks those on generated schools. A short form can still have a
-  surname in it: Nguyen Van An is "Nguyen A", and a name with no space, such as 김민수, stays whole.
+  surname in it (see Limits).
 - That with a lottery, reordering the file's lines doesn't change who gets which spot.
 - The rest of the words: a story's opening line, the "Round 5:" before a chapter, each club's line
   in the results and the count of rounds. These, and the way that the sentences are put together in
