@@ -537,6 +537,32 @@ test "with short names, nothing that's published has a surname" with scenarios {
   })
 }
 
+test "with short names, the page has the draw but not the seed" with scenarios {
+  school = """
+    names: short
+    title: Spring clubs
+    lottery: 46215 33164 52612 14453
+    club Chess, 1 seat:
+    club Art, 1 seat:
+    applicant Ada Lindqvist: Chess, Art
+    applicant Ben Okafor: Chess, Art
+    applicant Chloe Nguyen: Art
+    """
+  note = """
+    <h2>Lottery</h2>
+    <p>One draw breaks the ties at every club. Its seed could give away surnames, so ask the school if you'd like to check it.</p>
+    """
+  with_school(school, () => {
+    expect run_command("publish school site") == CommandResult {}
+    page = read_file("site/index.html") else ""
+    expect not page.contains("46215")
+    (_, some(section)) = page.cut_text(note) else panic("the page has the note")
+    printed = run_command("lottery school").stdout.lines()
+    expect printed.size == 4 and printed[0] == "Lottery: 46215 33164 52612 14453"
+    expect section.contains(printed[1..].map(line => "<li>{line}</li>\n").join(""))
+  })
+}
+
 test "publish leaves a folder that's in use as it was" with scenarios {
   with_tool(() => {
     expect run_command("publish small site").exit_code == 0
