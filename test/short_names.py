@@ -1,5 +1,6 @@
 #!/usr/bin/env python3
 """Checks that "names: short" changes the children's names everywhere, and changes nothing else."""
+import itertools
 import os
 import random
 import re
@@ -79,6 +80,18 @@ def check_school(school):
         assert site == published("typed")
 
 
+def check_seed_is_secret(school):
+    """Another seed with the same draw gives the same site, so the site can't say which was used."""
+    others = (school._replace(seed=f"other {number}") for number in itertools.count())
+    twin = next(each for each in others if textbook.tie_order(each) == textbook.tie_order(school))
+    save_short(school)
+    site = published("short")
+    save_short(twin)
+    twin_site = published("short")
+    differing = {name for name, _ in site.items() ^ twin_site.items()}
+    assert not differing, f"the seed shows in {differing}"
+
+
 def school_of(seed, names, club_count, most_seats):
     school = textbook.random_school(seed, len(names), club_count, most_seats, 5)
     return renamed(textbook.with_rules(seed, school), dict(zip(school.rankings, names)))
@@ -87,6 +100,12 @@ def school_of(seed, names, club_count, most_seats):
 NAMES = ["Femi"] + [f"{first} {last}" for first in FIRST_NAMES for last in SURNAMES]
 for seed in range(30):
     check_school(school_of(seed, random.Random(seed).sample(NAMES, 3 + seed), 5, 4))
+
+# These schools are small, so that a second seed with the same draw is quick to find.
+for seed in range(28):
+    draw = random.Random(seed)
+    school = school_of(seed, draw.sample(NAMES, seed % 7), 5, 2)
+    check_seed_is_secret(school._replace(seed=f"<Dice>: {draw.getrandbits(4 * seed + 1)}"))
 
 # Numbering stays quick when a whole large school shares one short name.
 large = school_of(1, [f"Ada L{number}" for number in range(100_000)], 5, 10_000)
