@@ -24,6 +24,8 @@ None.
 12. Adding `names: short` never changes who gets which spot, or the order of the draw.
 13. With `names: short`, a child's name is only shown in its short form, in everything that's printed
     or saved, file names included. Only error messages quote full names.
+14. With `names: short`, nothing that's published gives the seed, unless the organizer also wrote it
+    in the title or a name.
 
 ## Other rules
 - A ticket is made from the full name as it's compared, so two spellings of one name have one ticket.

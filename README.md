@@ -84,11 +84,11 @@ priorities say. Anyone else tries it in their turn and is refused, even if seats
 can have one limit, which lists one or more groups and no children.
 
 The **lottery** is one draw that breaks the ties at every club. Its *seed* is the text after the
-colon, with extra spaces dropped. `spots lottery` prints the seed and the draw, and the published
-page has them too. Whoever picks the seed could try several, so pick it where families can see, for
-example with dice, once the names are final. **Type the seed rather than pasting it.** Pasted text
-can bring invisible characters, which count in a seed, so a family who typed what they see would get
-other tickets.
+colon, with extra spaces dropped. `spots lottery` prints the seed and the draw. The published page
+has the draw too, and the seed unless names are short. Whoever picks the seed could try several, so
+pick it where families can see, for example with dice, once the names are final. **Type the seed
+rather than pasting it.** Pasted text can bring invisible characters, which count in a seed, so a
+family who typed what they see would get other tickets.
 
 ### Short names, for a website
 
@@ -99,8 +99,14 @@ This line is optional, can go anywhere in the file, and can only be there once:
 With it, a child is shown by the first word of their name and the first letter of the last, as it's
 written. Ada Lee is "Ada L", Elena de la Cruz is "Elena C", and Femi stays "Femi". That goes for
 `result`, `story`, `lottery`, the pictures, the published page and the replays' file names, such as
-replay-1-ada-l.svg. It never changes who gets which spot, or the draw. Clubs, groups, the title and
-the seed stay whole, so keep children's surnames out of those.
+replay-1-ada-l.svg. It never changes who gets which spot, or the draw. Clubs, groups and the title
+stay whole, so keep children's surnames out of those.
+
+**Keep the lottery's seed off the website.** Anyone who has it can test guessed surnames against the
+draw. So with short names, `publish` saves it nowhere, and the page tells families to ask the school.
+`spots lottery` still prints it, so don't post what that prints, and don't put the seed in the title
+or a name. **Pick a seed that can't be guessed,** such as twenty or more rolls of a die, and that
+has never been published. A stranger could guess "spring 2027", and the draw would confirm it.
 
 Keep writing full names in the file. Error messages still quote them, and lottery tickets are still
 made from them. `story` and `replay` take either form.
@@ -203,6 +209,8 @@ These are only tested:
 - How a name is shortened, that it's only numbered if it has to be, and that only the short form is
   published. test/short_names.py checks those on generated schools. A short form can still have a
   surname in it (see Limits).
+- That with short names, nothing that's published gives the seed. test/short_names.py checks that
+  two seeds with the same draw give the same site, byte for byte.
 - That with a lottery, reordering the file's lines doesn't change who gets which spot.
 - The rest of the words: a story's opening line, the "Round 5:" before a chapter, each club's line
   in the results and the count of rounds. These, and the way that the sentences are put together in

@@ -523,7 +523,7 @@ test "with short names, nothing that's published has a surname" with scenarios {
   with_school(school, () => {
     expect run_command("publish school site") == CommandResult {}
     page = read_file("site/index.html") else ""
-    expect page.contains("a colon and their full name in lower case.")
+    expect page.contains("Its seed could give away surnames")
     var everything = copy page
     for (name, command) in saved {
       picture = run_command(command).stdout

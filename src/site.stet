@@ -36,13 +36,24 @@ fn story_section(school: School, run: Run, applicant: Size) -> Html {
     """
 }
 
+// With the seed, anyone could test a guessed surname against a child's place in the draw.
+const seed_withheld: Html = """
+  <h2>Lottery</h2>
+  <p>One draw breaks the ties at every club. Its seed could give away surnames, so ask the school if you'd like to check it.</p>
+  """
+
+fn how_to_check(seed: Str) -> Html {
+  """
+    <h2>Lottery: {seed}</h2>
+    <p>One draw breaks the ties at every club. A child's ticket is the SHA-256 of the seed above, a colon and their name in lower case. The lowest ticket is drawn first.</p>
+    """
+}
+
 fn lottery_section(school: School) -> Html {
   drawn = school.lottery else return ""
   lines: List<Html> = summary.draw_lines(school, drawn).map(line => "<li>{line}</li>\n")
-  name = if school.has_short_names { "full name" } else { "name" }
   """
-    <h2>Lottery: {drawn.seed}</h2>
-    <p>One draw breaks the ties at every club. A child's ticket is the SHA-256 of the seed above, a colon and their {name} in lower case. The lowest ticket is drawn first.</p>
+    {if school.has_short_names { seed_withheld } else { how_to_check(drawn.seed) }}
     <ul style="columns: 14em; list-style: none; padding: 0">{lines}</ul>
 
     """

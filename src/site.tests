@@ -9,8 +9,8 @@ fn contents(page: Str, tag: Str) -> List<Text> {
     .map(part => part.cut_text("</{tag}>").0.replace("&#39;", "'"))
 }
 
-test "the note on tickets only says full name if names are short" {
-  (has_short_names, name) = each((false, "name"), (true, "full name"))
+test "the note on tickets is only there if names are in full" {
+  has_short_names = each(false, true)
   school = School {
     title: "",
     applicants: [],
@@ -19,7 +19,7 @@ test "the note on tickets only says full name if names are short" {
     has_short_names,
   }
 
-  expect index(school, matching.run(school)).contains("a colon and their {name} in lower case.")
+  expect index(school, matching.run(school)).contains("A child's ticket is") != has_short_names
 }
 
 test "the page has the outcome, the draw, and each applicant's own place, replay and story" (
