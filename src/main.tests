@@ -101,6 +101,93 @@ test "a name is found whatever is hidden in it, and is shown as it was defined" 
   })
 }
 
+test "a curly apostrophe doesn't make a new name" with scenarios {
+  school = """
+    club Chess, 1 seat:
+    club Art, 1 seat:
+    applicant Sam O'Neil: Chess
+    applicant Sam O’Neil: Art
+    """
+  message = "spots: line 4: the applicant \"Sam O’Neil\" is already on line 3\n"
+  with_school(school, () => {
+    expect run_command("result school") == CommandResult { exit_code: 1, stderr: message }
+  })
+}
+
+test "a name is found with any apostrophe, and is shown as it was defined" with scenarios {
+  school = """
+    group St Anne’s: Ali 'Umar
+    club Kids’ Choir, 1 seat: Sam O'Neil, St Anne's
+    club Art, 1 seat:
+    applicant Ali ‘Umar: Kids' Choir, Art
+    applicant Sam O’Neil: Kids' Choir
+    """
+  expected = """
+    Ali ‘Umar asks for Kids’ Choir, then Art.
+    Round 1: Ali ‘Umar tries Kids’ Choir (1st choice) and is refused, since Sam O’Neil has its only seat. Kids’ Choir ranks Sam O’Neil 1st and Ali ‘Umar 2nd (St Anne’s).
+    Round 2: Ali ‘Umar tries Art (2nd choice). It has a free seat, and holds it for Ali ‘Umar.
+    Ali ‘Umar gets Art (2nd choice).
+    Kids’ Choir ends with Sam O’Neil, who is ahead of Ali ‘Umar there.
+
+    """
+  with_school(school, () => {
+    expect run_command("story school 'ali ’umar'") == CommandResult { stdout: expected }
+  })
+}
+
+test "short names that differ only by an apostrophe are numbered" with scenarios {
+  school = """
+    names: short
+    club Chess, 1 seats:
+    applicant D'Arcy Lee: Chess
+    applicant D’Arcy Lopez: Chess
+    applicant Sam O’Neil:
+    """
+  expected = """
+    Who gets which spot
+    Settled after 1 round.
+
+    Chess (1 of 1 seat): D'Arcy L #1
+    Without a place: D’Arcy L #2 and Sam O
+
+    D'Arcy L #1: Chess, 1st choice
+    D’Arcy L #2: no place
+    Sam O: no place
+
+    """
+  with_school(school, () => {
+    expect run_command("result school") == CommandResult { stdout: expected }
+  })
+}
+
+const many_languages = """
+  lottery: spring 2027
+  applicant Sam O’Neil:
+  applicant Νίκος:
+  applicant Ben:
+  applicant Jonas Weiß:
+  applicant İpek:
+  applicant Işık:
+  applicant Ada Lee:
+  """
+
+test "a ticket is made with a straight apostrophe" with scenarios {
+  expected = """
+    Lottery: spring 2027
+    1st: Işık
+    2nd: Ben
+    3rd: Sam O’Neil
+    4th: Νίκος
+    5th: Jonas Weiß
+    6th: Ada Lee
+    7th: İpek
+
+    """
+  with_school(many_languages, () => {
+    expect run_command("lottery school") == CommandResult { stdout: expected }
+  })
+}
+
 test "a reason names the group that a rank comes from" with scenarios {
   school = """
     group Year 6: Ben, Ada, Dev
