@@ -246,6 +246,58 @@ test "whatever is hidden in a name, it means the same child, club or group" (see
   expect complaint("{text}\n{lines}").contains(message)
 }
 
+const apostrophes: List<Text> = ["'", "‘", "’"]
+
+// Each apostrophe is typed as any of the three.
+fn retyped(edit rng: random.Rng, text: Str) -> Text {
+  text.char_list()
+    .map(char => if char == '\'' { apostrophes[rng.below(apostrophes.size)] } else { "{char}" })
+    .join("")
+}
+
+// Every name has an apostrophe at its start, in its middle and at its end.
+fn quoted(name: Str) -> Text { "'{name}'s {name}'" }
+
+fn quoted_school(seed: u32) -> School {
+  plain = samples.busy_school(seed)
+  applicants = plain.applicants.map(child => Applicant { ..child, name: quoted(child.name) })
+  School {
+    ..plain,
+    applicants,
+    clubs: plain.clubs.map(
+      club => Club.listing(quoted(club.name), club.capacity, club.priorities, club.limit)
+    ),
+    groups: plain.groups.map(group => quoted(group)),
+    lottery: lottery.draw("{seed}", applicants.map(child => child.name)),
+  }
+}
+
+test "however its apostrophes are typed, a file has the same children, draw and run" (seed: u32) {
+  var rng = random.new(seed)
+  straight = quoted_school(seed)
+  found = parse(retyped(edit rng, lines_of(straight).join("\n")))
+  expect found.lottery == straight.lottery and matching.run(found) == matching.run(straight)
+  for at, child in straight.applicants {
+    expect found.applicants_named(retyped(edit rng, child.name)) == [at]
+  }
+}
+
+test "however its apostrophes are typed, a name can't be entered twice" (seed: u32) {
+  var rng = random.new(seed)
+  (child, club, group) = (quoted("A1"), quoted("C1"), quoted("New"))
+  (lines, message) = each(
+    ("applicant {child}:", "is already on line"),
+    ("club {club}, 1 seat:", "is already on line"),
+    ("group {group}:\ngroup {group}:", "is already on line"),
+    ("limit {club}:\nlimit {club}:", "is already on line"),
+    ("group {child}:", "has the name of the applicant"),
+    ("applicant New: {club}, {club}", "is in this list twice"),
+    ("club New, 1 seat: {child}, {child}", "is in this list twice"),
+  )
+  text = "{lines_of(quoted_school(seed)).join("\n")}\n{lines}"
+  expect complaint(retyped(edit rng, text)).contains(message)
+}
+
 // Everything that Unicode says ends a line.
 table Ending          | characters: Str {
   lf                  | "\n"
