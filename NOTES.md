@@ -13,9 +13,10 @@ None.
 5. The pictures show the run as it was: after each round, everyone sits where the run put them. Signs
    and captions agree with the stories.
 6. The matching always settles, and the same file always gives the same outcome.
-7. Nobody gets a second place by an invisible difference in their name, and a name that's copied in
-   full from any story, result or page finds the same child, club or group. A child's short name
-   does so in `story` and `replay`. In the file it's a mistake, and never means someone else.
+7. Nobody gets a second place by an invisible difference in their name, or by typing a curly
+   apostrophe for a straight one. A name that's copied in full from any story, result or page finds
+   the same child, club or group. A child's short name does so in `story` and `replay`. In the file
+   it's a mistake, and never means someone else.
 8. The film's last page names every child, with their club or as without a place.
 9. No two children, and no two clubs, are labeled alike in a school's pictures.
 10. Nobody is ever held by a club that's closed to them.
@@ -29,7 +30,9 @@ None.
 
 ## Other rules
 - A ticket is made from the full name as it's compared, so two spellings of one name have one ticket.
-- Invisible characters count in a seed, as in a title. A seed that has nothing else is empty.
+- Invisible characters count in a seed, as in a title. A seed that has nothing else is empty. A
+  seed's curly apostrophes stay curly.
+- Only ‘ and ’ count as '. Other marks that look like it, such as ʼ, ʻ, ´ and `, make another name.
 - An initial skips punctuation, so Ali 'Umar is "Ali U". If the last word has no letter, its first
   visible character stands in. The first word keeps any invisible characters, and the initial doesn't.
 - A short name also gets its number if it's a group's name or another child's full name. If the

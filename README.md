@@ -50,10 +50,11 @@ colon. Applicants whom a club doesn't list come after those it does, and are tie
 lottery, ties go by *sign-up order*, which is the order of the `applicant` lines.
 
 In the file and on the command line, names are compared without their case, extra spaces or
-invisible characters (Unicode's default-ignorable ones, such as a zero-width space). So you can
-paste a name from any story, result or page, except that the file takes no short names (see below).
-Accents still count: Zoe and Zoë are two children, and so are İpek and ipek. So are two names that
-are spelled with look-alike letters from different alphabets.
+invisible characters (Unicode's default-ignorable ones, such as a zero-width space), and the curly
+apostrophes ‘ and ’ count as the straight one. So you can paste a name from any story, result or
+page, except that the file takes no short names (see below). A name is shown as on the line that
+defines it. Accents still count: Zoe and Zoë are two children, and so are İpek and ipek. So are two
+names that are spelled with look-alike letters from different alphabets.
 
 There's no limit on size, but the pictures are easiest to follow with a few dozen applicants. With
 2,000 applicants and 50 clubs, `animate` takes under a second, and the sizes depend on how many

@@ -1,10 +1,13 @@
 // When two names are the same.
 import unicode
 
-// Two names are the same if their keys are. Accents count, but case, spacing and the invisible
-// characters don't. Those go first, since one can keep two spaces, or a letter and its accent,
-// apart.
-pub fn key(name: Str) -> Text { unicode.name_key(unicode.words(visible(name)).join(" ")) }
+// Two names are the same if their keys are. Accents count, but case, spacing, the shape of an
+// apostrophe and the invisible characters don't. Those go first, since one can keep two spaces, or
+// a letter and its accent, apart.
+pub fn key(name: Str) -> Text {
+  straight = visible(name).replace("‘", "'").replace("’", "'")
+  unicode.name_key(unicode.words(straight).join(" "))
+}
 
 pub fn visible(text: Str) -> Text {
   var kept = ""
@@ -22,3 +25,4 @@ pub fn is_blank(name: Str) -> Bool {
 
 expect key(" ADA \u{200b} Lee\u{200e}") == key("ada lee") and key("Zoe\u{34f}\u{308}") == key("Zoë")
 expect key("Zoe") != key("Zoë") and key("İpek") != key("ipek") and key("Ada Lee") != key("Adalee")
+expect key("‘O’Neil") == "'o'neil" and key("O’Neil") != key("ONeil")
