@@ -188,6 +188,15 @@ test "a ticket is made with a straight apostrophe" with scenarios {
   })
 }
 
+test "a page that gives the seed says how to write Weiß, Νίκος, Işık and İpek" with scenarios {
+  with_school(many_languages, () => {
+    expect run_command("publish school site") == CommandResult {}
+    page = read_file("site/index.html") else ""
+    expect page.contains("<h2>Lottery: spring 2027</h2>") and page.contains("<li>4th: Νίκος</li>")
+    expect page.contains("ß as ss, ς as σ, I as i, and İ as i followed by U+0307")
+  })
+}
+
 test "a reason names the group that a rank comes from" with scenarios {
   school = """
     group Year 6: Ben, Ada, Dev
