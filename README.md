@@ -120,8 +120,19 @@ shows it.
 ## Checking a lottery ticket
 
 A child's ticket is the SHA-256 of the seed, a colon and their full name, in UTF-8. The lowest ticket
-is drawn first. Write the seed just as it's published, capitals included. Write the name in lower
-case, with single spaces and no invisible characters. On a Mac, use `shasum -a 256` for `sha256sum`.
+is drawn first. Write the seed just as it's given, capitals included. These are the rules for the
+name, and a page that gives the seed has them too:
+
+- Write it in lower case, with single spaces between its words, none around it, and no invisible
+  characters. Type it rather than pasting it, since a pasted Arabic or Hebrew name ends with an
+  invisible mark.
+- Keep its accents, each as one character with its letter (Unicode's NFC).
+- Write the curly apostrophes ‘ and ’ as the straight one (').
+- Write ß as ss, ς as σ, I as i, and İ as i followed by U+0307 (a combining dot above). So Νίκος is
+  `νίκοσ`, and Işık is `işık`.
+- A few rarer letters change too, by Unicode's full case folding, so write և as եւ and ﬁ as fi.
+
+On a Mac, use `shasum -a 256` for `sha256sum`.
 
     $ printf '%s' "spring 2027:ada lee" | sha256sum
     a7edf682df2957cf2509a02cac2cb074c4c6ff8453c4a6403981bd461ac84c4d  -
@@ -130,10 +141,6 @@ case, with single spaces and no invisible characters. On a Mac, use `shasum -a 2
 
 Compare two tickets from the left, where 0 to 9 come before a to f. Here Ben is drawn before
 Ada Lee, whoever else applies. Any SHA-256 tool will do, so long as it adds no line break to the text.
-
-Type the name rather than pasting it, since a pasted Arabic or Hebrew name ends with an invisible
-mark. Keep its accents, each as one character with its letter (Unicode's NFC). A few letters are
-compared in another form (Unicode's case folding), so write ß as ss, and a final ς as σ.
 
 ## Limits
 
@@ -212,6 +219,8 @@ These are only tested:
   surname in it (see Limits).
 - That with short names, nothing that's published gives the seed. test/short_names.py checks that
   two seeds with the same draw give the same site, byte for byte.
+- That the rules for writing a name give the published draw. test/tickets.py follows the page's and
+  this file's, on generated names and on every letter that has a case.
 - That with a lottery, reordering the file's lines doesn't change who gets which spot.
 - The rest of the words: a story's opening line, the "Round 5:" before a chapter, each club's line
   in the results and the count of rounds. These, and the way that the sentences are put together in
