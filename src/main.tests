@@ -1,5 +1,8 @@
 // These tests run the real main on a simulated machine.
-import server/scenarios { CommandResult, check_concurrent, read_file, run_command, start_command }
+import sim
+import server/scenarios {
+  CommandResult, check_concurrent, main_host, read_file, run_command, start_command, write_file,
+}
 
 const small = """
   title: Spring
@@ -671,6 +674,72 @@ test "publish leaves a folder that's in use as it was" with scenarios {
 
 test "two runs into one folder don't mix their files" with scenarios {
   with_tool(() => check_concurrent("publish small site", "publish empty site"))
+}
+
+// What the organizer does to the folder while a run is paused.
+type Meddling =
+  | delete
+  | delete_and_publish
+  | move_and_publish
+  | empty
+  | remove_one
+  | copy_over
+  | add_another
+
+fn files_in(folder: Path) -> Map<Text, Text> {
+  entries = io.list_names(folder) catch io.Error { reason: :missing, .. } { [] }
+  Map.of(entries, name => (name, io.read_text("{folder}/{name}")))
+}
+
+// The other run's files have the same names and sizes, and differ only in their title.
+fn meddle(meddling: Meddling) {
+  if not io.exists("site") { return }
+  match meddling {
+    :delete | :delete_and_publish => io.remove_tree("site")
+    :move_and_publish => io.rename("site", "moved")
+    :empty => for name in io.list_names("site") { io.remove("site/{name}") }
+    :remove_one => io.remove("site/replay-1-ada.svg")
+    :copy_over => io.copy_file("theirs/replay-1-ada.svg", "site/replay-1-ada.svg")
+    :add_another => io.copy_file("theirs/replay-1-ada.svg", "site/replay-4-ada.svg")
+  }
+
+  if meddling is :delete_and_publish | :move_and_publish {
+    expect run_command("publish other site") == CommandResult {}
+  }
+}
+
+const most_file_operations = 100
+
+test "whatever is done to its folder, and when, publish makes a whole site or no page"
+    with scenarios {
+  with_tool(() => {
+    write_file("other", small.replace("Spring", "Summer"))
+    expect run_command("publish small ours").exit_code == 0
+    expect run_command("publish other theirs").exit_code == 0
+    (ours, theirs) = (files_in("ours"), files_in("theirs"))
+    (meddling, operation) = (each(Meddling.all), each(1..=most_file_operations))
+    (first, seen) = sim.pause_at_file_operation(
+      operation,
+      1m,
+      () => run_command("publish small site"),
+      _ => {
+        before = files_in("site")
+        meddle(meddling)
+        (before, files_in("site"))
+      },
+    )
+
+    if operation == most_file_operations { expect seen is none }  // So none was left out.
+    (before, meddled) = seen else return
+    after = files_in("site")
+    if meddled == theirs { expect after == theirs }
+    if first.exit_code == 0 {
+      // Nothing can be done about what happens to a site once it's finished.
+      expect after == ours or before == ours
+    } else {
+      expect first.exit_code == 3 and (after == theirs or not after.has("index.html"))
+    }
+  })
 }
 
 test "whatever fails, a folder that has the page has every picture" with scenarios {
