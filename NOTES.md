@@ -27,6 +27,7 @@ None.
     or saved, file names included. Only error messages quote full names.
 14. With `names: short`, nothing that's published gives the seed, unless the organizer also wrote it
     in the title or a name.
+15. `publish` exits with 0 only if its folder holds its whole site, and nothing from another run.
 
 ## Other rules
 - A ticket is made from the full name as it's compared, so two spellings of one name have one ticket.
@@ -84,4 +85,6 @@ None.
   seed and error messages get none.
 - The draw has every applicant, even one who asks for no club. The page has it after the stories.
 - A figure's looks come from its position in the file, and say nothing about the child.
-- If `publish` fails partway, it leaves what it saved. Empty the folder before trying again.
+- If `publish` fails partway, it leaves the pictures that it saved, and perhaps a draft whose name
+  ends in ".part". Empty the folder before trying again.
+- Any file that's added to the folder during a run makes it fail, even one that isn't from a run.

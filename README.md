@@ -18,7 +18,11 @@ whoever took the seat.
     tmp/spots lottery school.txt                     # the draw, if the file has a lottery
 
 Open the pictures in a browser. They need no script, and they repeat. A viewer that can't animate
-shows the outcome. `publish` needs a folder that's new or empty, so that two runs are never mixed.
+shows the outcome.
+
+`publish` needs a folder that's new or empty, so that two runs are never mixed. If the folder is
+deleted, moved, emptied or otherwise changed during the run, it exits with 3 and leaves no page. It
+saves nothing in a new folder of the same name.
 
 A long name is cut short on its sign or tag, in the same way in the film and in every replay. No two
 clubs and no two children get the same label. Where cutting would make them alike, each keeps what
@@ -242,6 +246,8 @@ These are only tested:
 - That names in right-to-left scripts, such as Arabic and Hebrew, keep their places in a sentence in
   the pictures, the page and what's printed. test/direction.py checks that by Unicode's rules, and
   pastes the printed names back.
-- That a published folder which has its index.html has every picture too, whatever failed.
+- That `publish` only leaves an index.html with every picture, whatever failed, and that it exits
+  with 0 only if its folder has its whole site and nothing else. The names, sizes and times of the
+  files are also checked on every run, just before and after the page is saved.
 
 Indexes and arithmetic that aren't proved safe are checked as the program runs.

@@ -52,23 +52,52 @@ fn print(text: Str) {
   }
 }
 
-// The folder has to be empty, or a replay from another run could pass for one of this run's.
-fn publish(school: School, folder: Path) {
+// The size and time of each file that this run has saved, by its name.
+type Saved = Map<Text, (Int, system.FileTime)>
+
+// The draft is measured before it gets its name, so that another run's file can't be taken for it.
+fn save(folder: io.Folder, edit saved: Saved, name: Str, text: Str) {
+  draft = "{name}.part"
+  folder.stage(name, text, at: draft)
+  stat = folder.stat(draft) else fail folder.error(draft, :missing)
+  folder.rename(draft, name)
+  saved[name] = (stat.size, stat.modified)
+}
+
+// Fails unless the path still leads to this folder, and it has just what this run saved.
+fn check_unchanged(path: Path, folder: io.Folder, saved: Saved) {
+  found = Map.of(folder.list(), entry => (entry.name, (entry.stat.size, entry.stat.modified)))
+  is_in_place =
+    (io.stat(path), folder.stat()) is (some(named), some(opened)) and named.is_same_file(opened)
+  if found != saved or not is_in_place { fail io.error(path, :changed) }
+}
+
+// The folder has to be empty, or a replay from another run could pass for one of this run's. It's
+// opened just once, since its path may lead to another run's folder later.
+fn publish(school: School, path: Path) {
   run = matching.run(school)
   labels = film.labels_of(school, run)
-  io.make_folders(folder)
-  _lock = io.lock("{folder}/")
-  if not io.list_names(folder).is_empty() { fail io.error(folder, :not_empty) }
-  io.save("{folder}/{site.overview_name}", film.overview(school, run, labels))
+  folder = io.Folder.open_or_create(path)
+  _lock = folder.lock()
+  if not folder.list_names().is_empty() { fail io.error(path, :not_empty) }
+  var saved = Saved()
+  save(folder, edit saved, site.overview_name, film.overview(school, run, labels))
   for applicant in 0..school.applicants.size {
-    io.save(
-      "{folder}/{site.replay_name(school, applicant)}",
-      film.replay(school, run, labels, applicant),
-    )
+    replay = film.replay(school, run, labels, applicant)
+    save(folder, edit saved, site.replay_name(school, applicant), replay)
   }
 
-  // This comes last, so a folder that has the page has everything that it links to.
-  io.save("{folder}/{site.index_name}", site.index(school, run))
+  // The page comes last, so a folder that has it has everything that it links to. The folder may
+  // change even while the page is being saved, and then the page is taken back.
+  page = site.index(school, run)
+  check_unchanged(path, folder, saved)
+  {
+    save(folder, edit saved, site.index_name, page)
+    check_unchanged(path, folder, saved)
+  } catch e {
+    folder.remove(site.index_name)
+    fail e
+  }
 }
 
 fn carry_out(command: Command) {

@@ -708,7 +708,7 @@ fn meddle(meddling: Meddling) {
   }
 }
 
-const most_file_operations = 100
+const most_file_operations = 130
 
 test "whatever is done to its folder, and when, publish makes a whole site or no page"
     with scenarios {
