@@ -3,16 +3,18 @@
 import html
 import json
 import os
+import random
 import re
 import shutil
 import subprocess
 import sys
 import tempfile
+import unicodedata
 from pathlib import Path
 
 sys.dont_write_bytecode = True  # The helpers are in the project's own folder.
 import textbook
-from textbook import School
+from textbook import Club, School
 
 # Shows all of each picture's frames at once. Figures walk in from outside the picture, so their
 # text is held to their own cell, and a club's is held to its sign.
@@ -40,23 +42,17 @@ document.body.textContent = JSON.stringify({hasArial, outside});
 """
 
 
-def skip(reason):
-    print(f"The widths weren't checked, since {reason}.")
-    sys.exit()
-
-
 def check_in_browser(pictures):
-    browser = shutil.which("chromium") or skip("Chromium isn't installed")
     sources = json.dumps(pictures).replace("<", "\\u003c")
     page = Path("page.html").resolve()
-    page.write_text(f"<!doctype html><body><script>const pictures = {sources};{MEASURE}</script>")
+    script = f"<script>const pictures = {sources};{MEASURE}</script>"
+    page.write_text(f"<!doctype html><meta charset='utf-8'><body>{script}", encoding="utf-8")
     with tempfile.TemporaryDirectory(ignore_cleanup_errors=True) as profile:
         options = ["--headless", "--no-sandbox", "--disable-background-networking", "--dump-dom"]
-        command = [browser, *options, f"--user-data-dir={profile}", page.as_uri()]
+        command = ["chromium", *options, f"--user-data-dir={profile}", page.as_uri()]
         shown = subprocess.run(command, capture_output=True, check=True, timeout=300).stdout.decode()
     found = json.loads(html.unescape(re.search("<body>(.*)</body>", shown, re.DOTALL)[1]))
-    if not found["hasArial"]:
-        skip("no font here has Arial's widths")
+    assert found["hasArial"], "this needs a font with Arial's widths, such as Liberation Sans"
     assert not found["outside"], f"{len(found['outside'])} run off, such as {found['outside'][:3]}"
 
 
@@ -65,5 +61,46 @@ def film_of(names):
     return subprocess.check_output([os.environ["PROGRAM"], "animate", "school"]).decode()
 
 
+def pictures_of(draw, letters):
+    """A small school's film and replays, with these letters in the title and every kind of name."""
+
+    def name(number):
+        sizes = draw.choices([2, 3, 5, 9, 40], k=draw.randint(1, 8))
+        return " ".join(["".join(draw.choices(letters, k=size)) for size in sizes] + [str(number)])
+
+    title, group, limited, unlimited, *children = map(name, range(7))
+    clubs = {club: Club(1, [children[0], group]) for club in (limited, unlimited)}
+    rankings = {child: list(clubs) for child in children}
+    textbook.save(School(clubs, rankings, {group: children[:2]}, {limited: [group]}), "school")
+    Path("school").write_bytes(Path("school").read_bytes().replace(b"Spring", title.encode(), 1))
+    site = Path(tempfile.mkdtemp(dir="."))
+    subprocess.check_call([os.environ["PROGRAM"], "publish", "school", site])
+    return [path.read_text(encoding="utf-8") for path in site.glob("*.svg")]
+
+
+if not shutil.which("chromium"):
+    print("The widths weren't checked, since Chromium isn't installed.")
+    sys.exit()
+
 film = film_of(["ФЁДОР ШИШКО", "МАША ФОМИНЫХ", "МАША ШИШКО", "ДМИТРИЙ ДЫМШИЦ", "ИВАН ШИШКО"])
 check_in_browser([film])
+
+# Every letter of the three scripts fills whole lines of the last page, and a tag, which is bold. So
+# do letters with a separate accent, the marks that names have, and pairs that a font may set apart.
+LETTERS = [
+    char
+    for char in map(chr, range(sys.maxunicode + 1))
+    if char.isalpha() and re.search("LATIN|GREEK|CYRILLIC", unicodedata.name(char, ""))
+]
+OTHERS = ["i\u0308", "Η\u0301", "O\u031b", "Τϊ", "Υΐ", "r’", *"@%&—–…«»№0"]
+PIECES = LETTERS + OTHERS
+for start in range(0, len(PIECES), 700):
+    pieces = enumerate(PIECES[start : start + 700])
+    check_in_browser([film_of(f"{piece * 7} {piece * 34} {piece * 2} {at}" for at, piece in pieces)])
+
+ALPHABETS = [LETTERS, OTHERS, "OGQWÆŒ", "ΦΨΩΘΏΉ", "ШЩЮЖФЫЉЊшщюжфы", "ƯƠỄưở", "ӘҚҢӨҰѬǄ", "ftrk"]
+check_in_browser([
+    picture
+    for seed in range(5 * len(ALPHABETS))
+    for picture in pictures_of(random.Random(seed), ALPHABETS[seed % len(ALPHABETS)])
+])
