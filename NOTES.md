@@ -28,6 +28,7 @@ None.
 14. With `names: short`, nothing that's published gives the seed, unless the organizer also wrote it
     in the title or a name.
 15. `publish` exits with 0 only if its folder holds its whole site, and nothing from another run.
+16. In a font with Arial's widths, no text in Latin, Greek or Cyrillic letters runs off a picture.
 
 ## Other rules
 - A ticket is made from the full name as it's compared, so two spellings of one name have one ticket.
@@ -71,6 +72,8 @@ None.
   the rank, and then as much of the group's name as fits. A shirt has room for three digits.
 - In a picture, a name that's too long is squeezed and then cut short. A round's captions that don't
   fit are counted, with bumps and refusals shown first. A replay always has every chapter.
+- A line with a rarer Latin, Greek or Cyrillic letter, such as ễ or Ә, is drawn at just its estimated
+  width, so it may be a little squeezed or stretched.
 - Two signs count as alike if even the wider one would cut both names in the same way. Labels also
   count as alike if they differ only as two spellings of one name may, or by a space before "…".
 - A replay has the film's labels, and its yard is widened if a sign needs that.

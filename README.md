@@ -29,6 +29,9 @@ clubs and no two children get the same label. Where cutting would make them alik
 tells it apart, as in "Creative Writing… (Tuesday)". If that can't fit, the label ends with its
 position among the file's clubs or applicants, so "#12" on a tag is the 12th `applicant` line.
 
+Text is laid out by Arial's widths. In a font that has those, no text in Latin, Greek or Cyrillic
+letters runs off a film or a replay. Other scripts' widths are estimates, so their text still can.
+
 A story reads like this:
 
     Round 5: Chess has no free seat left for Elena, and bumps Mateo, the lowest of those it held. Elena takes the seat. Chess ranks Elena 2nd and Mateo 4th.
@@ -235,14 +238,15 @@ These are only tested:
 - The pictures. test/pictures.py, which needs python3, plays the SVG's keyframes for schools of up
   to 1,000 applicants, and compares each round with a textbook run. It checks who's in each seat,
   the signs, the shirts, the names, the badges, the captions, the header, the last page, each
-  chapter of a replay with its reason, and what a viewer that can't animate shows. No test looks at
-  how a browser draws them.
+  chapter of a replay with its reason, and what a viewer that can't animate shows. No test has a
+  browser play them.
 - That a label is the same in every picture, fits its room and shows what tells it apart.
-  test/labels.py checks that on generated schools, with the program's own estimates of Arial's
+  test/labels.py checks that on generated schools, with the program's own table of Arial's
   widths. That no two labels are alike is also checked on every run that has to change one.
 - That the film's last page has every club's line and "Without a place" in full, in a picture that's
-  only taller when it has to be. test/last_page.py checks that on generated schools. In a browser,
-  wide letters such as Cyrillic capitals can still run past the picture's edge.
+  only taller when it has to be. test/last_page.py checks that on generated schools.
+- That no text in Latin, Greek or Cyrillic letters runs off a picture. test/widths.py has Chromium
+  lay out every such letter, in a font with Arial's widths. Without Chromium, it checks nothing.
 - That names in right-to-left scripts, such as Arabic and Hebrew, keep their places in a sentence in
   the pictures, the page and what's printed. test/direction.py checks that by Unicode's rules, and
   pastes the printed names back.

@@ -176,12 +176,13 @@ fn legend(width: Int) -> Html {
     """
 }
 
+// Kerning would set some pairs of letters further apart than their widths say.
 fn frame(title: Str, run: Run, dance: Choreography, scenery: Html, side: Panel) -> Text {
   width = dance.yard.width + panel.width
   middle_height = max(dance.yard.height, side.height)
   height = header_height + middle_height + footer_height
   picture: Html = """
-    <svg xmlns='http://www.w3.org/2000/svg' width='{width}' height='{height}' viewBox='0 0 {width} {height}' font-family='Arial, Helvetica, sans-serif'>
+    <svg xmlns='http://www.w3.org/2000/svg' width='{width}' height='{height}' viewBox='0 0 {width} {height}' font-family='Arial, Helvetica, sans-serif' style='font-kerning: none'>
     <title>{title}</title>
     {art.parts}
     <g transform='translate(0,{header_height})'>

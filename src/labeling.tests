@@ -16,19 +16,19 @@ test "tags that would be alike keep what tells them apart, and others stay as th
     "Ada",
     "Isabella Fernandez Lopez",
     "Muhammad Abdullah Khan",
-  ]) == ["Isabella / Fer… Garcia", "Ada", "Isabella / Fer… Lopez", "Muhammad / Abdullah K…"]
+  ]) == ["Isabella / Fern… Garcia", "Ada", "Isabella / Fern… Lopez", "Muhammad / Abdullah K…"]
 }
 
 test "signs that are only cut in different places are told apart too" {
   expect signs([
     ("Creative Writing and Drama (Monday)", "1 seat"),
     ("Creative Writing and Drama (Tuesday)", "12 seats"),
-  ]) == ["Creative Writing… (Monday)", "Creative Writin… (Tuesday)"]
+  ]) == ["Creative Writing a… (Monday)", "Creative Writing… (Tuesday)"]
 }
 
 // The small f is narrower, so the narrower sign would cut the two names in different places.
 test "that's so even if their case differs" {
-  rest = "Montgomery {"龙".repeat(19)}虎"
+  rest = "Garcia {"龙".repeat(19)}虎"
   clubs: List<(Text, Text)> = [
     ("AFernandez {rest} 2", "5 seats"),
     ("Afernandez {rest} 1", "1 seat"),
@@ -40,10 +40,10 @@ test "that's so even if their case differs" {
 test "a new label that's like another one shows that difference too" {
   clubs: List<Text> = ["Drama (Monday)", "Drama (Tuesday)", "Poetry (Monday)", "Poetry (Tuesday)"]
   expect signs(clubs.map(club => ("Creative Writing and {club}", "1 seat"))) == [
-    "Creative W… Drama (Monday)",
-    "Creative… Drama (Tuesday)",
-    "Creative W… Poetry (Monday)",
-    "Creative… Poetry (Tuesday)",
+    "Creative Writ… Drama (Monday)",
+    "Creative Wri… Drama (Tuesday)",
+    "Creative Writ… Poetry (Monday)",
+    "Creative Wri… Poetry (Tuesday)",
   ]
 }
 
@@ -55,12 +55,12 @@ fn crowd() -> List<Text> {
 test "a tag ends with its position if its differences can't fit" {
   found = tags(crowd())
   expect found[0] == "Isabella / Fer… Wanda" and found[1] == "Isabella… / Maria Wanda"
-  expect found[8] == "Isabella / Fernan… #9" and found[11] == "Isabella / Ferna… #12"
+  expect found[8] == "Isabella / Fernand… #9" and found[11] == "Isabella / Fernan… #12"
 }
 
 test "a name that looks like a numbered tag keeps its own" {
-  found = tags(crowd() + ["Isabella Ferna… #12"])
-  expect found[11] == "Isabella / Fern… : #12" and found[12] == "Isabella / Ferna… #12"
+  found = tags(crowd() + ["Isabella Fernan… #12"])
+  expect found[11] == "Isabella / Ferna… : #12" and found[12] == "Isabella / Fernan… #12"
 }
 
 test "names that differ only in what a picture can't hold are numbered" {

@@ -1,7 +1,8 @@
-// Text in SVG, which neither wraps nor reports its size, so this estimates widths for Arial.
+// Text in SVG, which neither wraps nor reports its size, so this goes by Arial's widths.
 import markup
 import unicode
 import unicode/wrapping
+import ./arial
 
 pub type Anchor = start | middle | end
 
@@ -10,26 +11,8 @@ pub data Style { size: Int, color: Str = "#27323a", is_bold: Bool = false, ancho
 // Text may be squeezed to this share of its width, and is cut short after that.
 const tightest = 0.75
 
-// In ems.
-fn char_width(char: Char) -> F64 {
-  match char {
-    'i' | 'j' | 'l' | 'f' | 't' | 'I' | ' ' | '.' | ',' | ':' | '\'' => 0.28
-    'r' | '(' | ')' | '-' => 0.34
-    'm' | 'w' | 'M' | 'W' | '@' | '%' | '…' => 0.92
-    'A'..='Z' | '&' => 0.72
-    ' '..='~' => 0.56
-    else => match unicode.char_width(char) {
-      0 => 0.0
-      1 => 0.66
-      else => 1.1
-    }
-  }
-}
-
 pub fn Style.width_of(self, text: Str) -> F64 {
-  var ems = 0.0
-  for char in text.chars { ems += char_width(char) }
-  ems * F64(@size) * if @is_bold { 1.08 } else { 1.0 }
+  F64(arial.width(text, @is_bold) * @size) / F64(arial.units_per_em)
 }
 
 pub fn Style.wrap(self, text: Str, width: Int) -> List<Text> {
@@ -87,11 +70,14 @@ pub fn Style.cut(self, text: Str, width: Int) -> Text {
 pub fn Style.line(self, text: Str, x: Int, y: Int, width: Int) -> Html {
   shown = @cut(text, width)
   weight = if @is_bold { 700 } else { 400 }
-  if @width_of(shown) <= F64(width) {
+  natural = @width_of(shown)
+  if natural <= F64(width) and not arial.has_rare_letter(shown) {
     return "<text x='{x}' y='{y}' font-size='{@size}' font-weight='{weight}' fill='{@color}' text-anchor='{@anchor.name}'>{shown}</text>"
   }
 
-  "<text x='{x}' y='{y}' font-size='{@size}' font-weight='{weight}' fill='{@color}' text-anchor='{@anchor.name}' textLength='{width}' lengthAdjust='spacingAndGlyphs'>{shown}</text>"
+  // A browser fits the line to this length, however wide its letters really are.
+  length = min(natural, F64(width)).ceil()
+  "<text x='{x}' y='{y}' font-size='{@size}' font-weight='{weight}' fill='{@color}' text-anchor='{@anchor.name}' textLength='{length}' lengthAdjust='spacingAndGlyphs'>{shown}</text>"
 }
 
 test "a long line is squeezed, and a very long one is cut short" {
@@ -100,6 +86,10 @@ test "a long line is squeezed, and a very long one is cut short" {
   expect style.line("aaaaaaaaaa", 0, 0, 50).text().ends_with("Glyphs'>aaaaaaaaaa</text>")
   expect style.line("a".repeat(99), 0, 0, 50).text().ends_with("Glyphs'>aaaaaaaaaa…</text>")
   expect style.wrap("aaaa aaaa aaaa", 50) == ["aaaa aaaa", "aaaa"]
+}
+
+test "a line with a rare letter is held to the width that it was given" {
+  expect Style { size: 10 }.line("Әлия", 0, 0, 50).text().contains("textLength='24'")
 }
 
 test "wrapping in full only divides a word that would be cut short" {

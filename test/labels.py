@@ -1,5 +1,6 @@
 #!/usr/bin/env python3
 """Checks that a family can tell their own bench and child in every picture of a school."""
+import math
 import os
 import random
 import re
@@ -17,18 +18,25 @@ from textbook import Club, School
 
 INVISIBLE = dict.fromkeys([0x200B, 0x200E])
 TAG_ROOM = 60
-EMS = {"ijlftI .,:'": 0.28, "r()-": 0.34, "mwMW@%…": 0.92, "\u200b\u200e": 0, "龙虎": 1.1}
 
 
-@cache
-def ems(char):
-    plain = 0.72 if "A" <= char <= "Z" else 0.56 if char.isascii() else 0.66
-    return next((each for chars, each in EMS.items() if char in chars), plain)
+def arial_widths():
+    """The program's own table, in 2,048ths of an em. test/widths.py has a browser check it."""
+    widths = {}
+    for line in (Path(__file__).parent.parent / "src/arial.txt").read_text(encoding="utf-8").splitlines():
+        if not line.startswith("#"):
+            code, *pairs = line.split("#")[0].split()
+            for at, pair in enumerate(pairs, int(code, 16)):
+                widths[chr(at)] = [int(each) for each in pair.split("/")]
+    return widths
 
 
-def width(text, size):
-    """The program's estimate for bold Arial, which it may squeeze to three quarters."""
-    return sum(map(ems, text)) * size * 1.08
+WIDTHS = arial_widths() | dict.fromkeys("\u200b\u200e", [0, 0]) | dict.fromkeys("龙虎", [2253, 2433])
+
+
+def width(text, size, is_bold=True):
+    """The program may squeeze text to three quarters of this."""
+    return sum(WIDTHS.get(char, [1352, 1460])[is_bold] for char in text) * size / 2048
 
 
 @cache
@@ -66,7 +74,7 @@ def drawn_line(line, room):
 
 def sign_room(plot):
     note = plot.findall("text")[1].text
-    return int(plot.find("rect").get("width")) - 28 - -(-sum(map(ems, note)) * 12 // 1)
+    return int(plot.find("rect").get("width")) - 28 - math.ceil(width(note, 12, is_bold=False))
 
 
 def published_labels(school):
@@ -177,7 +185,7 @@ assert 0 < len(numbered) < len(changed) / 2
 WORDS = ["Garcia", "Lopez", "Rodriguez", "Montgomery", "(Monday)", "II", "7", "مريم"]
 for seed in range(40):
     draw = random.Random(seed)
-    start = "Creative Writing and Drama and Dance and Singing" + draw.choice([" ", "-", " de la "])
+    start = "Creative Writing and Drama and Dance and Singing and Mime" + draw.choice([" ", "-", " de la "])
     end = draw.choice(["", " Jr", " de la Torre y Mendoza"])
     words = {start + word + end: word for word in draw.sample(WORDS, draw.randint(2, 5))}
     signs, tags = published_labels(school_of(draw, list(words), list(words)))

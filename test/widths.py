@@ -96,7 +96,7 @@ OTHERS = ["i\u0308", "Η\u0301", "O\u031b", "Τϊ", "Υΐ", "r’", *"@%&—–�
 PIECES = LETTERS + OTHERS
 for start in range(0, len(PIECES), 700):
     pieces = enumerate(PIECES[start : start + 700])
-    check_in_browser([film_of(f"{piece * 7} {piece * 34} {piece * 2} {at}" for at, piece in pieces)])
+    check_in_browser([film_of(f"{piece * 7} {piece * 170} {at}" for at, piece in pieces)])
 
 ALPHABETS = [LETTERS, OTHERS, "OGQWÆŒ", "ΦΨΩΘΏΉ", "ШЩЮЖФЫЉЊшщюжфы", "ƯƠỄưở", "ӘҚҢӨҰѬǄ", "ftrk"]
 check_in_browser([
