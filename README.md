@@ -137,7 +137,7 @@ name, and a page that gives the seed has them too:
 - Write the curly apostrophes ‘ and ’ as the straight one (').
 - Write ß as ss, ς as σ, I as i, and İ as i followed by U+0307 (a combining dot above). So Νίκος is
   `νίκοσ`, and Işık is `işık`.
-- A few rarer letters change too, by Unicode's full case folding, so write և as եւ and ﬁ as fi.
+- A few rarer letters change too, by Unicode's full case folding, so write և as եւ.
 
 On a Mac, use `shasum -a 256` for `sha256sum`.
 

@@ -46,7 +46,7 @@ const seed_withheld: Html = """
 fn how_to_check(seed: Str) -> Html {
   """
     <h2>Lottery: {seed}</h2>
-    <p>One draw breaks the ties at every club. A child's ticket is the SHA-256 of the seed above, a colon and their name, in UTF-8. The lowest ticket is drawn first. Write the seed just as it's shown. Write the name in lower case, with single spaces between its words, none around it, and no invisible characters, which pasting can bring. Keep its accents, each as one character with its letter (Unicode's NFC). Write the curly apostrophes ‘ and ’ as the straight one ('). Write ß as ss, ς as σ, I as i, and İ as i followed by U+0307 (a combining dot above). A few rarer letters change too, by Unicode's full case folding, so write և as եւ and ﬁ as fi.</p>
+    <p>One draw breaks the ties at every club. A child's ticket is the SHA-256 of the seed above, a colon and their name, in UTF-8. The lowest ticket is drawn first. Write the seed just as it's shown. Write the name in lower case, with single spaces between its words, none around it, and no invisible characters, which pasting can bring. Keep its accents, each as one character with its letter (Unicode's NFC). Write the curly apostrophes ‘ and ’ as the straight one ('). Write ß as ss, ς as σ, I as i, and İ as i followed by U+0307 (a combining dot above). A few rarer letters change too, by Unicode's full case folding, so write և as եւ.</p>
     """
 }
 
