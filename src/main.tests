@@ -14,9 +14,22 @@ const small = """
   applicant Cy: Band, Chess
   """
 
-fn with_tool(scene: fn()) {
-  files: [(Str, [u8])] = [("small", small), ("empty", ""), ("bad", "\napplicant Ada: Go")]
-  scenarios.run(main, autostart: false, files: files, scene)
+// Plays the scene on a machine whose one file is named "school".
+fn with_school(school: Str, scene: fn()) {
+  scenarios.run(main, autostart: false, files: [("school", school)], scene)
+}
+
+// The command succeeds, and prints just this.
+fn expect_output(school: Str, command: Str, expected: Str) {
+  with_school(school, () => {
+    expect run_command(command) == CommandResult { stdout: expected }
+  })
+}
+
+// The command exits with 1, and prints nothing but this message.
+fn expect_mistake(school: Str, command: Str, message: Str) {
+  expected = CommandResult { exit_code: 1, stderr: "spots: {message}\n" }
+  with_school(school, () => { expect run_command(command) == expected })
 }
 
 test "result prints the outcome by club and by applicant" with scenarios {
@@ -34,9 +47,9 @@ test "result prints the outcome by club and by applicant" with scenarios {
     Cy: no place
 
     """
-  with_tool(() => {
-    expect run_command("result small") == CommandResult { stdout: expected }
-    expect run_command("result empty").stdout.contains("Nobody asked for a club.")
+  expect_output(small, "result school", expected)
+  with_school("", () => {
+    expect run_command("result school").stdout.contains("Nobody asked for a club.")
   })
 }
 
@@ -47,15 +60,8 @@ test "story finds an applicant whatever the case" with scenarios {
     Ben gets Art (1st choice).
 
     """
-  with_tool(() => {
-    expect run_command("story small bEN") == CommandResult { stdout: expected }
-    expect run_command("story small Zed")
-      == CommandResult { exit_code: 1, stderr: "spots: there is no applicant named \"Zed\"\n" }
-  })
-}
-
-fn with_school(school: Str, scene: fn()) {
-  scenarios.run(main, autostart: false, files: [("school", school)], scene)
+  expect_output(small, "story school bEN", expected)
+  expect_mistake(small, "story school Zed", `there is no applicant named "Zed"`)
 }
 
 test "an invisible character doesn't make a new name" with scenarios {
@@ -67,10 +73,7 @@ test "an invisible character doesn't make a new name" with scenarios {
     ("applicant Ada: Chess, Chess\u{200d}", "line 2: \"Chess\u{200d}\" is in this list twice"),
     ("applicant \u{200b} \u{2060}: Chess", "line 2: a name is missing"),
   )
-  with_school("club Chess, 1 seat:\n{lines}\n", () => {
-    expect run_command("result school")
-      == CommandResult { exit_code: 1, stderr: "spots: {message}\n" }
-  })
+  expect_mistake("club Chess, 1 seat:\n{lines}\n", "result school", message)
 }
 
 test "a name is found whatever is hidden in it, and is shown as it was defined" with scenarios {
@@ -111,10 +114,7 @@ test "a curly apostrophe doesn't make a new name" with scenarios {
     applicant Sam O'Neil: Chess
     applicant Sam O’Neil: Art
     """
-  message = "spots: line 4: the applicant \"Sam O’Neil\" is already on line 3\n"
-  with_school(school, () => {
-    expect run_command("result school") == CommandResult { exit_code: 1, stderr: message }
-  })
+  expect_mistake(school, "result school", `line 4: the applicant "Sam O’Neil" is already on line 3`)
 }
 
 test "a name is found with any apostrophe, and is shown as it was defined" with scenarios {
@@ -133,9 +133,7 @@ test "a name is found with any apostrophe, and is shown as it was defined" with 
     Kids’ Choir ends with Sam O’Neil, who is ahead of Ali ‘Umar there.
 
     """
-  with_school(school, () => {
-    expect run_command("story school 'ali ’umar'") == CommandResult { stdout: expected }
-  })
+  expect_output(school, "story school 'ali ’umar'", expected)
 }
 
 test "short names that differ only by an apostrophe are numbered" with scenarios {
@@ -158,9 +156,7 @@ test "short names that differ only by an apostrophe are numbered" with scenarios
     Sam O: no place
 
     """
-  with_school(school, () => {
-    expect run_command("result school") == CommandResult { stdout: expected }
-  })
+  expect_output(school, "result school", expected)
 }
 
 const many_languages = """
@@ -186,9 +182,7 @@ test "a ticket is made with a straight apostrophe" with scenarios {
     7th: İpek
 
     """
-  with_school(many_languages, () => {
-    expect run_command("lottery school") == CommandResult { stdout: expected }
-  })
+  expect_output(many_languages, "lottery school", expected)
 }
 
 test "a page that gives the seed says how to write Weiß, Νίκος, Işık and İpek" with scenarios {
@@ -227,9 +221,7 @@ test "a reason names the group that a rank comes from" with scenarios {
     Drama ends with Elena, who is ahead of Ben there.
 
     """
-  with_school(school, () => {
-    expect run_command("story school Ben") == CommandResult { stdout: expected }
-  })
+  expect_output(school, "story school Ben", expected)
 }
 
 test "a closed club refuses a child, whatever its seats and priorities" with scenarios {
@@ -258,18 +250,13 @@ test "a closed club refuses a child, whatever its seats and priorities" with sce
     Art ends with Chloe, who is ahead of Ada there.
 
     """
-  with_school(school, () => {
-    expect run_command("story school Ada") == CommandResult { stdout: expected }
-  })
+  expect_output(school, "story school Ada", expected)
 }
 
 test "a limit that lists a child is a mistake" with scenarios {
   school =
     "club Chess, 1 seat:\napplicant Ada: Chess\ngroup Year 6: Ada\nlimit Chess: Year 6, Ada\n"
-  message = "spots: line 4: a limit can't list the applicant \"Ada\"\n"
-  with_school(school, () => {
-    expect run_command("result school") == CommandResult { exit_code: 1, stderr: message }
-  })
+  expect_mistake(school, "result school", `line 4: a limit can't list the applicant "Ada"`)
 }
 
 test "a reason gives both places in the draw if the lottery decided" with scenarios {
@@ -296,9 +283,7 @@ test "a reason gives both places in the draw if the lottery decided" with scenar
     Art ends with Chloe, who is ahead of Ben there.
 
     """
-  with_school(school, () => {
-    expect run_command("story school Ben") == CommandResult { stdout: expected }
-  })
+  expect_output(school, "story school Ben", expected)
 }
 
 test "groups, limits and the lottery decide an outcome together" with scenarios {
@@ -338,21 +323,19 @@ test "groups, limits and the lottery decide an outcome together" with scenarios 
     Ada: Art, 3rd choice
 
     """
-  with_school(school, () => {
-    expect run_command("result school") == CommandResult { stdout: expected }
-  })
+  expect_output(school, "result school", expected)
 }
 
 const pictures: List<(Text, Text)> = [
-  ("matching.svg", "animate small"),
-  ("replay-1-ada.svg", "replay small Ada"),
-  ("replay-2-ben.svg", "replay small Ben"),
-  ("replay-3-cy.svg", "replay small Cy"),
+  ("matching.svg", "animate school"),
+  ("replay-1-ada.svg", "replay school Ada"),
+  ("replay-2-ben.svg", "replay school Ben"),
+  ("replay-3-cy.svg", "replay school Cy"),
 ]
 
 test "publish saves every picture, and a page that links to them" with scenarios {
-  with_tool(() => {
-    expect run_command("publish small site") == CommandResult {}
+  with_school(small, () => {
+    expect run_command("publish school site") == CommandResult {}
     page = read_file("site/index.html") else ""
     for (name, command) in pictures {
       expect page.contains("href=\"./{name}\"")
@@ -396,11 +379,8 @@ test "a printed story marks each right-to-left name" with scenarios {
     Art ends with {maryam}, who is ahead of {sara} there.
 
     """
-  with_school(school, () => {
-    expect run_command("story school {sara}") == CommandResult { stdout: expected }
-    expect run_command("story school שחמט").stderr
-      == "spots: there is no applicant named \"שחמט\"\n"
-  })
+  expect_output(school, "story school {sara}", expected)
+  expect_mistake(school, "story school שחמט", `there is no applicant named "שחמט"`)
 }
 
 test "a result has one mark after each such name, even if it was pasted with one" with scenarios {
@@ -422,9 +402,7 @@ test "a result has one mark after each such name, even if it was pasted with one
     {maryam}: {chess}, 1st choice
 
     """
-  with_school(school, () => {
-    expect run_command("result school") == CommandResult { stdout: expected }
-  })
+  expect_output(school, "result school", expected)
 }
 
 test "lottery prints the seed and the draw, with names as they're shown elsewhere" with scenarios {
@@ -445,20 +423,13 @@ test "lottery prints the seed and the draw, with names as they're shown elsewher
     5th: Mat\u{ad}eo
 
     """
-  with_school(school, () => {
-    expect run_command("lottery school") == CommandResult { stdout: expected }
-  })
+  expect_output(school, "lottery school", expected)
 }
 
 test "lottery needs a lottery, but no applicants" with scenarios {
-  (school, expected) = each(
-    (
-      "club Chess, 1 seat: Year 6\ngroup Year 6: Ada\napplicant Ada: Chess\n",
-      CommandResult { exit_code: 1, stderr: "spots: this file has no lottery\n" },
-    ),
-    ("lottery: 7", CommandResult { stdout: "Lottery: 7\n" }),
-  )
-  with_school(school, () => { expect run_command("lottery school") == expected })
+  school = "club Chess, 1 seat: Year 6\ngroup Year 6: Ada\napplicant Ada: Chess\n"
+  expect_mistake(school, "lottery school", "this file has no lottery")
+  expect_output("lottery: 7", "lottery school", "Lottery: 7\n")
 }
 
 const website = """
@@ -490,9 +461,7 @@ test "with short names, a result has first names and initials, and whole clubs" 
     Femi: no place
 
     """
-  with_school(website, () => {
-    expect run_command("result school") == CommandResult { stdout: expected }
-  })
+  expect_output(website, "result school", expected)
 }
 
 test "a story has short names, and takes either form" with scenarios {
@@ -516,16 +485,15 @@ test "a story has short names, and takes either form" with scenarios {
     """
   (name, expected) =
     each(("Ada Lee", ada), ("Ada L", ada), ("mary-jo ö", mary_jo), ("Mary-Jo Öz-Smith", mary_jo))
-  with_school(website, () => {
-    expect run_command("story school '{name}'") == CommandResult { stdout: expected }
-  })
+  expect_output(website, "story school '{name}'", expected)
 }
 
 test "without the names line, a short name finds nobody" with scenarios {
-  with_school("applicant Ada Lee:", () => {
-    expect run_command("story school 'Ada L'")
-      == CommandResult { exit_code: 1, stderr: "spots: there is no applicant named \"Ada L\"\n" }
-  })
+  expect_mistake(
+    "applicant Ada Lee:",
+    "story school 'Ada L'",
+    `there is no applicant named "Ada L"`,
+  )
 }
 
 test "the draw shows short names, but goes by the full ones" with scenarios {
@@ -547,9 +515,7 @@ test "the draw shows short names, but goes by the full ones" with scenarios {
     5th: Dev P
 
     """
-  with_school(school, () => {
-    expect run_command("lottery school") == CommandResult { stdout: expected }
-  })
+  expect_output(school, "lottery school", expected)
 }
 
 test "with short names, the file and its mistakes still have full ones" with scenarios {
@@ -571,10 +537,7 @@ test "with short names, the file and its mistakes still have full ones" with sce
       `line 2: there is no applicant named "Ada L"`,
     ),
   )
-  with_school(school, () => {
-    expect run_command("result school")
-      == CommandResult { exit_code: 1, stderr: "spots: {message}\n" }
-  })
+  expect_mistake(school, "result school", message)
 }
 
 test "two children with one short name are told apart by their positions" with scenarios {
@@ -592,14 +555,14 @@ test "two children with one short name are told apart by their positions" with s
     Chess ends with Ada L #3, who is ahead of Ada L #1 there.
 
     """
-  message = "spots: \"Ada L\" is short for Ada Lee and Ada Lindqvist, so give the full name\n"
+  expect_output(school, "story school 'Ada Lee'", expected)
+  expect_output(school, "story school 'ada l #1'", expected)
   with_school(school, () => {
-    expect run_command("story school 'Ada Lee'") == CommandResult { stdout: expected }
-    expect run_command("story school 'ada l #1'") == CommandResult { stdout: expected }
     expect run_command("replay school 'Ada L #3'").stdout.contains("Ada L #3 gets Chess")
-    expect run_command("{each("story", "replay")} school 'Ada L'")
-      == CommandResult { exit_code: 1, stderr: message }
   })
+
+  message = `"Ada L" is short for Ada Lee and Ada Lindqvist, so give the full name`
+  expect_mistake(school, "{each("story", "replay")} school 'Ada L'", message)
 }
 
 test "with short names, nothing that's published has a surname" with scenarios {
@@ -663,8 +626,9 @@ test "with short names, the page has the draw but not the seed" with scenarios {
 }
 
 test "publish leaves a folder that's in use as it was" with scenarios {
-  with_tool(() => {
-    expect run_command("publish small site").exit_code == 0
+  with_school(small, () => {
+    write_file("empty", "")
+    expect run_command("publish school site").exit_code == 0
     before = read_file("site/matching.svg")
     expect run_command("publish empty site")
       == CommandResult { exit_code: 3, stderr: "spots: \"site\": the folder isn't empty\n" }
@@ -673,7 +637,10 @@ test "publish leaves a folder that's in use as it was" with scenarios {
 }
 
 test "two runs into one folder don't mix their files" with scenarios {
-  with_tool(() => check_concurrent("publish small site", "publish empty site"))
+  with_school(small, () => {
+    write_file("empty", "")
+    check_concurrent("publish school site", "publish empty site")
+  })
 }
 
 // What the organizer does to the folder while a run is paused.
@@ -712,16 +679,16 @@ const most_file_operations = 130
 
 test "whatever is done to its folder, and when, publish makes a whole site or no page"
     with scenarios {
-  with_tool(() => {
+  with_school(small, () => {
     write_file("other", small.replace("Spring", "Summer"))
-    expect run_command("publish small ours").exit_code == 0
+    expect run_command("publish school ours").exit_code == 0
     expect run_command("publish other theirs").exit_code == 0
     (ours, theirs) = (files_in("ours"), files_in("theirs"))
     (meddling, operation) = (each(Meddling.all), each(1..=most_file_operations))
     (first, seen) = sim.pause_at_file_operation(
       operation,
       1m,
-      () => run_command("publish small site"),
+      () => run_command("publish school site"),
       _ => {
         before = files_in("site")
         meddle(meddling)
@@ -743,8 +710,8 @@ test "whatever is done to its folder, and when, publish makes a whole site or no
 }
 
 test "whatever fails, a folder that has the page has every picture" with scenarios {
-  with_tool(() => {
-    exit_code = simulate(() => run_command("publish small site").exit_code)
+  with_school(small, () => {
+    exit_code = simulate(() => run_command("publish school site").exit_code)
     has_page = read_file("site/index.html") is not none
     expect has_page or exit_code != 0
     for (name, _) in pictures {
@@ -756,9 +723,8 @@ test "whatever fails, a folder that has the page has every picture" with scenari
 }
 
 test "each kind of failure has its exit code" with scenarios {
-  with_tool(() => {
-    expect run_command("result bad")
-      == CommandResult { exit_code: 1, stderr: "spots: line 2: there is no club named \"Go\"\n" }
+  expect_mistake("\napplicant Ada: Go", "result school", `line 2: there is no club named "Go"`)
+  with_school(small, () => {
     expect run_command("result x")
       == CommandResult { exit_code: 2, stderr: "spots: \"x\": no such file or folder\n" }
     expect run_command("").exit_code == 2
@@ -767,8 +733,8 @@ test "each kind of failure has its exit code" with scenarios {
 }
 
 test "a reader that goes away ends the tool with 141" with scenarios {
-  with_tool(() => {
-    process = start_command("result small")
+  with_school(small, () => {
+    process = start_command("result school")
     process.close_output()
     expect process.wait_for_exit(1m) == 141
   })
