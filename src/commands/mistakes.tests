@@ -12,6 +12,11 @@ test "each kind of failure has its exit code" with scenarios {
   })
 }
 
+test "a mistake within a line is reported before an unknown name on an earlier one" with scenarios {
+  school = "applicant Ada: Go\ntitle: Spring\ntitle: Summer\n"
+  expect_mistake(school, "result school", "line 3: there is already a title")
+}
+
 test "a limit that lists a child is a mistake" with scenarios {
   school =
     "club Chess, 1 seat:\napplicant Ada: Chess\ngroup Year 6: Ada\nlimit Chess: Year 6, Ada\n"

@@ -36,6 +36,15 @@ test "publish leaves a folder that's in use as it was" with scenarios {
   })
 }
 
+test "publish adds nothing to a folder that has the organizer's own file" with scenarios {
+  with_school("club Chess, 1 seat:\napplicant Ada: Chess\n", () => {
+    write_file("site/notes.txt", "Keep this.\n")
+    expect run_command("publish school site")
+      == CommandResult { exit_code: 3, stderr: "spots: \"site\": the folder isn't empty\n" }
+    expect files_in("site") == Map.of_pairs([("notes.txt", "Keep this.\n")])
+  })
+}
+
 test "two runs into one folder don't mix their files" with scenarios {
   with_school(small, () => {
     write_file("empty", "")

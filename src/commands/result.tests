@@ -1,6 +1,6 @@
 // What `result` prints.
-import server/scenarios { run_command }
-import ../main { expect_output, small, with_school }
+import server/scenarios
+import ../main { expect_output, small }
 
 test "result prints the outcome by club and by applicant" with scenarios {
   expected = """
@@ -18,9 +18,6 @@ test "result prints the outcome by club and by applicant" with scenarios {
 
     """
   expect_output(small, "result school", expected)
-  with_school("", () => {
-    expect run_command("result school").stdout.contains("Nobody asked for a club.")
-  })
 }
 
 test "groups, limits and the lottery decide an outcome together" with scenarios {
@@ -61,4 +58,34 @@ test "groups, limits and the lottery decide an outcome together" with scenarios 
 
     """
   expect_output(school, "result school", expected)
+}
+
+test "a file may be saved on Windows, with any case, spacing and order of lines" with scenarios {
+  school = """
+    \u{feff}# Saved on Windows
+    APPLICANT Ada: model trains,choir
+
+    Club Choir, 1200 Seats:
+      club  Model   trains , 0 seat :
+    applicant Ben:
+    Title : Spring: clubs
+    """
+  expected = """
+    Spring: clubs
+    Settled after 2 rounds.
+
+    Choir (1 of 1,200 seats): Ada
+    Model trains (0 of 0 seats): nobody
+    Without a place: Ben
+
+    Ada: Choir, 2nd choice
+    Ben: no place
+
+    """
+  expect_output(school.replace("\n", "\r\n"), "result school", expected)
+}
+
+test "an empty file is an empty school" with scenarios {
+  expected = "Who gets which spot\nNobody asked for a club.\n\nWithout a place: nobody\n\n"
+  expect_output("", "result school", expected)
 }

@@ -91,6 +91,28 @@ test "two children with one short name are told apart by their positions" with s
   expect_mistake(school, "{each("story", "replay")} school 'Ada L'", message)
 }
 
+test "a numbered name finds its child, who may bump their namesake" with scenarios {
+  school = """
+    names: short
+    club Chess, 1 seats: Ada Lindqvist
+    club Art, 1 seats:
+    applicant Ada Lee: Chess
+    applicant Ben Okafor: Art
+    applicant Ada Lindqvist: Art, Chess
+    """
+  expected = """
+    Ada L #3 asks for Art, then Chess.
+    Round 1: Ada L #3 tries Art (1st choice) and is refused, since Ben O has its only seat. Art lists neither of them, and Ben O signed up first.
+    Round 2: Ada L #3 tries Chess (2nd choice). It has no free seat left, but Ada L #3 takes the seat from Ada L #1. Chess ranks Ada L #3 1st, and doesn't list Ada L #1.
+    Ada L #3 gets Chess (2nd choice).
+    Art ends with Ben O, who is ahead of Ada L #3 there.
+
+    """
+  expect_output(school, "story school 'ada l #3'", expected)
+  message = `"Ada L" is short for Ada Lee and Ada Lindqvist, so give the full name`
+  expect_mistake(school, "replay school 'Ada L'", message)
+}
+
 test "short names that differ only by an apostrophe are numbered" with scenarios {
   school = """
     names: short

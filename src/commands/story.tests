@@ -98,3 +98,20 @@ test "a reason gives both places in the draw if the lottery decided" with scenar
     """
   expect_output(school, "story school Ben", expected)
 }
+
+test "a story's ending names six members of a club, and counts seven" with scenarios {
+  var school = "club Choir, 7 seats: \nclub Art, 6 seats: \n"
+  for name in "Ada Ben Chloe Dev Elena Femi Grace".words() { school += "applicant {name}: Choir\n" }
+  for name in "Imani Jonas Kai Lucia Mateo Noor".words() { school += "applicant {name}: Art\n" }
+  school += "applicant Hiro: Choir, Art\n"
+  expected = """
+    Hiro asks for Choir, then Art.
+    Round 1: Hiro tries Choir (1st choice) and is refused, since Grace has the last of its 7 seats. Choir lists neither of them, and Grace signed up first.
+    Round 2: Hiro tries Art (2nd choice) and is refused, since Noor has the last of its 6 seats. Art lists neither of them, and Noor signed up first.
+    Hiro has no choices left, and gets no place.
+    Choir ends with 7 others, all ahead of Hiro there.
+    Art ends with Imani, Jonas, Kai, Lucia, Mateo and Noor, all ahead of Hiro there.
+
+    """
+  expect_output(school, "story school Hiro", expected)
+}
