@@ -1,16 +1,14 @@
 #!/usr/bin/env python3
 """Checks that a browser would draw nothing backwards but the inside of one right-to-left name."""
 import html
-import os
 import random
 import re
-import subprocess
 import sys
 import unicodedata
-from pathlib import Path
 
 sys.dont_write_bytecode = True  # The helpers are in the project's own folder.
 import textbook
+from program import published, spots
 from textbook import Club, School
 
 DIRECTIONS = {"L": "L", "R": "R", "AL": "R", "AN": "R", "EN": "9"}
@@ -35,10 +33,6 @@ def one_letter_of_each_script():
         if char.isalpha() and unicodedata.bidirectional(char) in ("R", "AL"):
             letters[tuple(unicodedata.name(char).split()[:2]), ord(char) >> 12] = char
     return list(dict.fromkeys(unicodedata.normalize("NFC", x.lower()) for x in letters.values()))
-
-
-def spots(*arguments):
-    return subprocess.check_output([os.environ["PROGRAM"], *arguments]).decode()
 
 
 def check_lines(lines, names, where):
@@ -85,13 +79,11 @@ def check(seed, names, club_names, group_names=()):
     if group_names:
         school = textbook.with_rules(seed, school, group_names)
     textbook.save(school, "school")
-    spots("publish", "school", f"site{seed}")
-    for path in sorted(Path(f"site{seed}").iterdir()):
-        source = path.read_text(encoding="utf-8")
-        check_lines(lines_of(source), [*names, *club_names, *group_names], path.name)
-        if path.name in ("matching.svg", "index.html"):
-            assert all(name in html.unescape(source) for name in names), path.name
-        if path.name == "index.html":
+    for file, source in published("school").items():
+        check_lines(lines_of(source), [*names, *club_names, *group_names], file)
+        if file in ("matching.svg", "index.html"):
+            assert all(name in html.unescape(source) for name in names), file
+        if file == "index.html":
             check_printed(school, lines_of(source))
 
 

@@ -1,12 +1,9 @@
 #!/usr/bin/env python3
 """Checks that a family can tell their own bench and child in every picture of a school."""
 import math
-import os
 import random
 import re
-import subprocess
 import sys
-import tempfile
 import unicodedata
 from functools import cache
 from pathlib import Path
@@ -14,6 +11,7 @@ from pathlib import Path
 sys.dont_write_bytecode = True  # The helpers are in the project's own folder.
 import textbook
 from player import Film
+from program import published, spots
 from textbook import Club, School
 
 INVISIBLE = dict.fromkeys([0x200B, 0x200E])
@@ -80,15 +78,14 @@ def sign_room(plot):
 def published_labels(school):
     """Returns the lines of each club's sign and each child's tag, which all the pictures agree on."""
     textbook.save(school, "school")
-    site = Path(tempfile.mkdtemp(dir="."))
-    subprocess.check_call([os.environ["PROGRAM"], "publish", "school", site])
-    pictures = [(site / "matching.svg", school.clubs)]
-    for at, ranking in enumerate(school.rankings.values()):
-        [path] = [*site.glob(f"replay-{at + 1}.svg"), *site.glob(f"replay-{at + 1}-*")]
-        pictures.append((path, ranking))
+    site = published("school")
+    pictures = [(site["matching.svg"], school.clubs)]
+    for number, ranking in enumerate(school.rankings.values(), 1):
+        [file] = [file for file in site if file.startswith((f"replay-{number}.", f"replay-{number}-"))]
+        pictures.append((site[file], ranking))
     signs, tags = {}, {}
-    for path, clubs in pictures:
-        film = Film(path.read_bytes())
+    for source, clubs in pictures:
+        film = Film(source)
         for club, plot in zip(clubs, film.clubs):
             lines = [drawn_line(plot.find("text"), sign_room(plot))]
             assert signs.setdefault(club, lines) == lines, (signs[club], lines)
@@ -119,7 +116,7 @@ def check_labels(labels, plain, are_alike):
 
 def check_school(school):
     signs, tags = published_labels(school)
-    film = Film(subprocess.check_output([os.environ["PROGRAM"], "animate", "school"]))
+    film = Film(spots("animate", "school"))
     rooms = dict(zip(school.clubs, map(sign_room, film.clubs)))
 
     def plain_sign(club, room=0):

@@ -1,21 +1,16 @@
 #!/usr/bin/env python3
 """Checks that the film's last page has the whole outcome, however crowded the school is."""
-import os
 import random
-import subprocess
 import sys
 from pathlib import Path
 
 sys.dont_write_bytecode = True  # The helpers are in the project's own folder.
 import textbook
 from player import Film
+from program import published, spots
 from textbook import Club, School
 
 HEADER, FOOTER, LEAST_PANEL = 64, 36, 300
-
-
-def spots(*arguments):
-    return subprocess.check_output([os.environ["PROGRAM"], *arguments]).decode()
 
 
 def outcome_of(path):
@@ -62,8 +57,7 @@ def drawn_school(seed):
 
 autumn = Path(__file__).with_name("autumn.txt")
 Path("autumn").write_bytes(autumn.read_bytes())
-assert spots("publish", "autumn", "site") == ""
-last_page = [note.text for note in Film(Path("site/matching.svg").read_bytes()).notes(1)]
+last_page = [note.text for note in Film(published("autumn")["matching.svg"]).notes(1)]
 assert last_page == outcome_of("autumn"), last_page[-1]
 assert last_page[-1].startswith("Without a place: ") and last_page[-1].count(",") == 10
 

@@ -4,15 +4,19 @@ import os
 import shutil
 import signal
 import subprocess
+import sys
 import time
 from contextlib import contextmanager
 from pathlib import Path
+
+sys.dont_write_bytecode = True  # The helpers are in the project's own folder.
+from program import PROGRAM
 
 site = Path("site")
 
 
 def publish(path):
-    return subprocess.Popen([os.environ["PROGRAM"], "publish", path, site])
+    return subprocess.Popen([PROGRAM, "publish", path, site])
 
 
 def contents():

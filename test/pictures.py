@@ -1,14 +1,12 @@
 #!/usr/bin/env python3
 """Plays the built program's SVG files, and compares what they show with a textbook run."""
-import os
 import re
-import subprocess
 import sys
-from pathlib import Path
 
 sys.dont_write_bytecode = True  # The helpers are in the project's own folder.
 import textbook
 from player import Film
+from program import published, spots
 from textbook import Club, School
 
 INSTANT = 1e-7
@@ -225,10 +223,6 @@ def check_narration(film, school, story, rounds, hero):
     check_layout(film, film.notes(1))
 
 
-def spots(*arguments):
-    return subprocess.check_output([os.environ["PROGRAM"], *arguments])
-
-
 def play(*arguments):
     """Draws the picture twice, since the same file has to give the same run every time."""
     source = spots(*arguments)
@@ -240,7 +234,7 @@ def play(*arguments):
 
 def check_draw(school):
     drawn = [f"{nth(at)}: {name}" for at, name in enumerate(textbook.tie_order(school), 1)]
-    assert spots("lottery", "school").decode().splitlines() == [f"Lottery: {school.seed}", *drawn]
+    assert spots("lottery", "school").splitlines() == [f"Lottery: {school.seed}", *drawn]
     return drawn
 
 
@@ -268,7 +262,7 @@ def check_school(school):
         check_figures(replay, school, replayed, hero)
         won = [at for at, club in enumerate(ranking) if hero in rounds[-1].benches[club]]
         assert list(replay.benches(1)) == ranking[: won[0] + 1 if won else None]
-        check_narration(replay, school, spots("story", "school", hero).decode(), replayed, hero)
+        check_narration(replay, school, spots("story", "school", hero), replayed, hero)
 
 
 check_school(textbook.random_school(0, 0, 0, 0, 0))
@@ -299,12 +293,11 @@ spring = School(
     "spring 2027",
 )
 check_school(spring)
-assert spots("publish", "school", "site") == b""
-published = {path.name: path.read_text(encoding="utf-8") for path in Path("site").iterdir()}
-assert not any(re.search("sign-up|signed up", text) for text in published.values())
-assert ">Only for Year 5 and Year 6<" in published["matching.svg"]
-assert ">2nd choice, which is closed to Ada<" in published["replay-6-ada.svg"]
-_, draw = published["index.html"].split("<h2>Lottery: spring 2027</h2>")
+site = published("school")
+assert not any(re.search("sign-up|signed up", text) for text in site.values())
+assert ">Only for Year 5 and Year 6<" in site["matching.svg"]
+assert ">2nd choice, which is closed to Ada<" in site["replay-6-ada.svg"]
+_, draw = site["index.html"].split("<h2>Lottery: spring 2027</h2>")
 assert re.findall("<li>(.*)</li>", draw) == check_draw(spring)
 
 # Ada needs a shirt with three digits, and ends up at a club that's too large to draw in full.

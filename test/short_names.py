@@ -1,18 +1,15 @@
 #!/usr/bin/env python3
 """Checks that "names: short" changes the children's names everywhere, and changes nothing else."""
 import itertools
-import os
 import random
 import re
-import subprocess
 import sys
-import tempfile
 from collections import Counter
-from pathlib import Path
 
 sys.dont_write_bytecode = True  # The helpers are in the project's own folder.
 import textbook
 from player import Film
+from program import published, spots
 from textbook import Club, School
 
 FIRST_NAMES = ["Ada", "Mary-Jo", "Elena de la", "Maximiliana-Josephine", "مريم"]
@@ -38,20 +35,10 @@ def renamed(school, new_names):
     )
 
 
-def spots(*arguments):
-    return subprocess.check_output([os.environ["PROGRAM"], *arguments]).decode()
-
-
 def save_short(school):
     textbook.save(school, "short")
     with open("short", "a", encoding="utf-8") as file:
         print("names: short", file=file)
-
-
-def published(path):
-    site = Path(tempfile.mkdtemp(dir="."))
-    spots("publish", path, site)
-    return {each.name: each.read_text(encoding="utf-8") for each in site.iterdir()}
 
 
 def check_printed(school, shown):
@@ -70,7 +57,7 @@ def check_school(school):
     site = published("short")
     for name, text in site.items():
         assert not re.search("|".join(SURNAMES), name + text, re.IGNORECASE), name
-    figures = Film(site["matching.svg"].encode()).figures.values()
+    figures = Film(site["matching.svg"]).figures.values()
     tags = {" ".join(line.text for line in each.iterfind("g/text[@font-size='12']")) for each in figures}
     assert len(tags) == len(shown), tags
 

@@ -2,29 +2,25 @@
 """Checks that a family who does just what the page or README.md says gets the published draw."""
 import hashlib
 import html
-import os
 import random
 import re
-import subprocess
 import sys
-import tempfile
 import unicodedata
 from pathlib import Path
 
 sys.dont_write_bytecode = True  # The helpers are in the project's own folder.
 import textbook
+from program import published
 from textbook import School
 
 INVISIBLE = dict.fromkeys([0xAD, 0x200B, 0x200D, 0x200E, 0x2060])
 TURKISH = str.maketrans("Iİ", "ıi")
 
 
-def published(seed, names):
+def lottery_section(seed, names):
     """Returns the seed, the note and the drawn names, as the page has them."""
     textbook.save(School({}, {name: [] for name in names}, seed=seed), "school")
-    site = Path(tempfile.mkdtemp(dir="."))
-    subprocess.check_call([os.environ["PROGRAM"], "publish", "school", site])
-    page = (site / "index.html").read_text(encoding="utf-8")
+    page = published("school")["index.html"]
     shown_seed, note, draw = re.search("<h2>Lottery: (.*)</h2>\n<p>(.*)</p>((?s:.*))", page).groups()
     drawn = [html.unescape(name) for name in re.findall(r"<li>\w+: (.*)</li>", draw)]
     assert len(drawn) == len(names)
@@ -56,7 +52,7 @@ def as_written(note, name, lower):
 
 
 def check(seed, names, lower):
-    shown_seed, note, drawn = published(seed, names)
+    shown_seed, note, drawn = lottery_section(seed, names)
     for source, rules in ("the page", note), ("README.md", readme_rules):
         lots = [f"{shown_seed}:{as_written(rules, name, lower)}" for name in drawn]
         tickets = [hashlib.sha256(lot.encode()).digest() for lot in lots]

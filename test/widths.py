@@ -2,7 +2,6 @@
 """Has Chromium lay out the pictures, and checks that no text runs off one."""
 import html
 import json
-import os
 import random
 import re
 import shutil
@@ -14,6 +13,7 @@ from pathlib import Path
 
 sys.dont_write_bytecode = True  # The helpers are in the project's own folder.
 import textbook
+from program import published, spots
 from textbook import Club, School
 
 # Shows all of each picture's frames at once. Figures walk in from outside the picture, so their
@@ -58,7 +58,7 @@ def check_in_browser(pictures):
 
 def film_of(names):
     textbook.save(School({}, {name: [] for name in names}), "school")
-    return subprocess.check_output([os.environ["PROGRAM"], "animate", "school"]).decode()
+    return spots("animate", "school")
 
 
 def pictures_of(draw, letters):
@@ -73,9 +73,7 @@ def pictures_of(draw, letters):
     rankings = {child: list(clubs) for child in children}
     textbook.save(School(clubs, rankings, {group: children[:2]}, {limited: [group]}), "school")
     Path("school").write_bytes(Path("school").read_bytes().replace(b"Spring", title.encode(), 1))
-    site = Path(tempfile.mkdtemp(dir="."))
-    subprocess.check_call([os.environ["PROGRAM"], "publish", "school", site])
-    return [path.read_text(encoding="utf-8") for path in site.glob("*.svg")]
+    return [source for file, source in published("school").items() if file.endswith(".svg")]
 
 
 if not shutil.which("chromium"):
