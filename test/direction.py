@@ -56,12 +56,7 @@ def check_printed(school, page):
         assert set(story.splitlines()) <= set(page)
     copied += [line.rsplit(" (", 1)[0] for line in by_club[:-1]]
     copied += [group + "\u200e" for group in school.groups]
-    pasted = dict(zip(names, copied)).get
-    clubs = {pasted(c): Club(seats, map(pasted, listed)) for c, (seats, listed) in school.clubs.items()}
-    rankings = {pasted(name): map(pasted, ranking) for name, ranking in school.rankings.items()}
-    groups = {pasted(group): map(pasted, members) for group, members in school.groups.items()}
-    limits = {pasted(club): map(pasted, limit) for club, limit in school.limits.items()}
-    textbook.save(School(clubs, rankings, groups, limits, school.seed), "pasted")
+    textbook.save(textbook.renamed(school, dict(zip(names, copied, strict=True))), "pasted")
     assert spots("result", "pasted") == result
     if school.seed:
         draw = spots("lottery", "school")

@@ -244,7 +244,7 @@ def check_school(school):
         check_draw(school)
     rounds = textbook.rounds_of(school)
     overview = play("animate", "school")
-    check_frame(overview, "Spring", rounds)
+    check_frame(overview, school.title, rounds)
     lawn = "Everyone starts on the lawn, and comes back if they run out of choices."
     assert lawn in overview.texts(overview.root, 0)
     check_rounds(overview, rounds)
@@ -253,7 +253,7 @@ def check_school(school):
     check_commentary(overview, school, rounds)
     for hero, ranking in list(school.rankings.items())[:10]:
         replay = play("replay", "school", hero)
-        check_frame(replay, f"{hero}'s story · Spring", rounds)
+        check_frame(replay, f"{hero}'s story · {school.title}", rounds)
         lawn = f"This shows the clubs that {hero} tried, and everyone who sat there."
         assert lawn in replay.texts(replay.root, 0)
         replayed = textbook.as_replayed(rounds, hero)

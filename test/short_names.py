@@ -10,7 +10,6 @@ sys.dont_write_bytecode = True  # The helpers are in the project's own folder.
 import textbook
 from player import Film
 from program import published, spots
-from textbook import Club, School
 
 FIRST_NAMES = ["Ada", "Mary-Jo", "Elena de la", "Maximiliana-Josephine", "مريم"]
 SURNAMES = ["Lindqvist", "Lopez", "Okafor", "Öz-Smith", "nguyen", "حداد", "حسن"]
@@ -24,21 +23,8 @@ def shown_names(names):
     return dict(zip(names, shown))
 
 
-def renamed(school, new_names):
-    def each(names):
-        return [new_names.get(name, name) for name in names]
-
-    return school._replace(
-        clubs={club: Club(seats, each(listed)) for club, (seats, listed) in school.clubs.items()},
-        rankings=dict(zip(each(school.rankings), school.rankings.values())),
-        groups={group: each(members) for group, members in school.groups.items()},
-    )
-
-
 def save_short(school):
-    textbook.save(school, "short")
-    with open("short", "a", encoding="utf-8") as file:
-        print("names: short", file=file)
+    textbook.save(school._replace(has_short_names=True), "short")
 
 
 def check_printed(school, shown):
@@ -63,7 +49,7 @@ def check_school(school):
 
     # Only a ticket needs the full name, so otherwise it's as if the short ones had been typed.
     if not school.seed:
-        textbook.save(renamed(school, shown), "typed")
+        textbook.save(textbook.renamed(school, shown), "typed")
         assert site == published("typed")
 
 
@@ -81,7 +67,7 @@ def check_seed_is_secret(school):
 
 def school_of(seed, names, club_count, most_seats):
     school = textbook.random_school(seed, len(names), club_count, most_seats, 5)
-    return renamed(textbook.with_rules(seed, school), dict(zip(school.rankings, names)))
+    return textbook.renamed(textbook.with_rules(seed, school), dict(zip(school.rankings, names)))
 
 
 NAMES = ["Femi"] + [f"{first} {last}" for first in FIRST_NAMES for last in SURNAMES]

@@ -1,4 +1,4 @@
-"""Schools for pictures.py, and what happens in them by the rules of README.md and NOTES.md."""
+"""Schools for the scripts, and what happens in them by the rules of README.md and NOTES.md."""
 import hashlib
 import random
 from collections import namedtuple
@@ -6,7 +6,11 @@ from collections import namedtuple
 Club = namedtuple("Club", "seats listed")
 
 # `groups` has each group's members, and `limits` has each limited club's groups.
-School = namedtuple("School", "clubs rankings groups limits seed", defaults=({}, {}, None))
+School = namedtuple(
+    "School",
+    "clubs rankings groups limits seed title has_short_names",
+    defaults=({}, {}, None, "Spring", False),
+)
 
 # `answer` is "held", "bumps" or "refused". `other` is whoever was bumped, or has the last seat, and
 # is None if the club is closed or has no seats.
@@ -40,12 +44,31 @@ def with_rules(seed, school, group_names=("Year 5", "Year 6", "<&'\"é>")):
         clubs[club] = Club(seats, draw.sample(entries, len(entries)))
         if draw.random() < 0.4:
             limits[club] = draw.sample(group_names, draw.randint(1, 3))
-    return School(clubs, school.rankings, groups, limits, f"<Dice>: {seed}" if seed % 3 else None)
+    lottery_seed = f"<Dice>: {seed}" if seed % 3 else None
+    return school._replace(clubs=clubs, groups=groups, limits=limits, seed=lottery_seed)
+
+
+def renamed(school, new_names):
+    """Renames each child, club or group that has a new name, wherever it appears."""
+
+    def new(names):
+        return [new_names.get(name, name) for name in names]
+
+    def new_lists(lists):
+        return dict(zip(new(lists), map(new, lists.values())))
+
+    clubs = [Club(seats, new(listed)) for seats, listed in school.clubs.values()]
+    return school._replace(
+        clubs=dict(zip(new(school.clubs), clubs)),
+        rankings=new_lists(school.rankings),
+        groups=new_lists(school.groups),
+        limits=new_lists(school.limits),
+    )
 
 
 def save(school, path):
     with open(path, "w", encoding="utf-8") as file:
-        print("title: Spring", file=file)
+        print(f"title: {school.title}", file=file)
         for club, (seats, listed) in school.clubs.items():
             print(f"club {club}, {seats} seats: {', '.join(listed)}", file=file)
         for name, ranking in school.rankings.items():
@@ -56,6 +79,8 @@ def save(school, path):
             print(f"limit {club}: {', '.join(groups)}", file=file)
         if school.seed:
             print(f"lottery: {school.seed}", file=file)
+        if school.has_short_names:
+            print("names: short", file=file)
 
 
 def tie_order(school):

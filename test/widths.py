@@ -71,8 +71,8 @@ def pictures_of(draw, letters):
     title, group, limited, unlimited, *children = map(name, range(7))
     clubs = {club: Club(1, [children[0], group]) for club in (limited, unlimited)}
     rankings = {child: list(clubs) for child in children}
-    textbook.save(School(clubs, rankings, {group: children[:2]}, {limited: [group]}), "school")
-    Path("school").write_bytes(Path("school").read_bytes().replace(b"Spring", title.encode(), 1))
+    school = School(clubs, rankings, {group: children[:2]}, {limited: [group]}, title=title)
+    textbook.save(school, "school")
     return [source for file, source in published("school").items() if file.endswith(".svg")]
 
 
