@@ -1,8 +1,10 @@
 import ./matching
 import ./school_file
 
+fn school_of(file: Str) -> School { school_file.parse(file).for_display() }
+
 fn replay_of(name: Str) -> Text {
-  school = school_file.parse("club Art, 1 seat: Ben, {name}\napplicant {name}: Art\napplicant Ben:")
+  school = school_of("club Art, 1 seat: Ben, {name}\napplicant {name}: Art\napplicant Ben:")
   run = matching.run(school)
   replay(school, run, labels_of(school, run), 0)
 }
@@ -19,7 +21,7 @@ test "a sign names groups, and a replay's keeps the rank however long the group'
     ("Year 6", "ranks Ada 2nd (Year 6)<"),
     ("Year 6 {"W".repeat(300)}", "ranks Ada 2nd (Year 6 WWWWWWWWW…<"),
   )
-  school = school_file.parse(
+  school = school_of(
     "club Art, 1 seat: Ben, {group}\ngroup {group}: Ada\napplicant Ada: Art\napplicant Ben:"
   )
   run = matching.run(school)
@@ -34,7 +36,7 @@ test "a sign shows a limit, and a replay's says that it's closed, however long t
     ("Ada", "Year 6", "Year 5 and Year 6", "is closed to Ada"),
     ("Ada {long}", long, "Year 5 and …", "is closed to Ada …"),
   )
-  school = school_file.parse("""
+  school = school_of("""
     club Art, 1 seat: {name}
     limit Art: Year 5, {group}
     group Year 5: Ben
@@ -54,7 +56,7 @@ test "a sign shows a limit, and a replay's says that it's closed, however long t
 
 test "a sign with no priorities says what breaks its ties" {
   (line, detail) = each(("", "sign-up order"), ("lottery: spring 2027", "lottery"))
-  school = school_file.parse("club Art, 1 seat:\n{line}")
+  school = school_of("club Art, 1 seat:\n{line}")
   run = matching.run(school)
   expect overview(school, run, labels_of(school, run)).contains(">Priority: {detail}<")
 }
@@ -66,7 +68,7 @@ test "a replay's sign is widened only if it needs that to show the film's label"
     ("Junior Football on Mondays only", 320),
     ("Creative Writing and Drama for Years 7 and 8", 384),
   )
-  school = school_file.parse("club Choir, 9 seats:\nclub {club}, 1 seat:\napplicant Ada: {club}")
+  school = school_of("club Choir, 9 seats:\nclub {club}, 1 seat:\napplicant Ada: {club}")
   run = matching.run(school)
   labels = labels_of(school, run)
   sign = ">{labels.signs[1]}</text>"

@@ -4,6 +4,7 @@ import io
 import system
 import ./film
 import ./matching
+import ./roster { Roster }
 import ./school { School }
 import ./school_file
 import ./site
@@ -24,24 +25,22 @@ Command is cli.Cli
 // Each case holds the message for the user.
 type Failure = bad_input(Text) | read_failed(Text) | write_failed(Text)
 
-fn read_school(file: cli.File) -> School {
+fn read_roster(file: cli.File) -> Roster {
   text = io.read_text(file.path()) catch e { fail Failure.read_failed("{e}") }
   school_file.parse(text) catch mistake {
     fail Failure.bad_input("line {mistake.line}: {mistake.message}")
   }
 }
 
-// Every command gets its school from one of these two, so none can show a name without its
-// direction mark, or in full if it should be short.
-fn load(file: cli.File) -> School { read_school(file).for_display() }
+fn load(file: cli.File) -> School { read_roster(file).for_display() }
 
 fn load_with_hero(file: cli.File, name: Str) -> (School, Size) {
-  school = read_school(file)
-  match school.applicants_named(name) {
-    [hero] => (school.for_display(), hero)
+  roster = read_roster(file)
+  match roster.applicants_named(name) {
+    [hero] => (roster.for_display(), hero)
     [] => fail Failure.bad_input("there is no applicant named \"{name}\"")
     several => fail Failure.bad_input(
-      "\"{name}\" is short for {school.names_of(several)}, so give the full name"
+      "\"{name}\" is short for {roster.full_names_of(several)}, so give the full name"
     )
   }
 }

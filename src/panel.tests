@@ -14,6 +14,7 @@ test "each answer has its caption" {
     applicant Ben: Art
     applicant Cy: Band, Chess, Drama
     """)
+    .for_display()
   notes = matching.run(school).events.map(event => caption(school, event))
   expect notes.map(note => (note.badge, note.lines.join(" "))) == [
     (:held, "Art holds a free seat for Ben."),

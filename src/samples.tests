@@ -1,6 +1,7 @@
 // Generated schools and a textbook run, for the tests of every module.
 import random
 import ./lottery { Lottery }
+import ./roster { Roster }
 import ./school { Applicant, Club, Priority, School }
 
 pub type Few = Int where 0 <= it <= 5
@@ -44,7 +45,7 @@ fn lottery_for(applicants: [Applicant], seed: Int) -> Lottery {
 
 // Has up to six applicants, named A0, A1 and so on, up to four clubs, named from C0, and up to
 // three groups, named from G0.
-pub fn Sketch.school(self) -> School {
+pub fn Sketch.roster(self) -> Roster {
   rankings = @rankings.first_items(6)
   var clubs = List<Club>(), applicants = List<Applicant>(), groups = List<Text>()
   for at, (capacity, picks) in @clubs.first_items(4) {
@@ -64,8 +65,10 @@ pub fn Sketch.school(self) -> School {
   }
 
   drawn = @seed.map(seed => lottery_for(applicants, seed))
-  School { title: "Sample", applicants, clubs, groups, lottery: drawn }
+  Roster { title: "Sample", applicants, clubs, groups, lottery: drawn }
 }
+
+pub fn Sketch.school(self) -> School { @roster().for_display() }
 
 fn shuffled(edit rng: random.Rng, count: Size) -> List<Size> {
   var numbers: List<Size> = List.filled_by(count, number => number)
@@ -75,7 +78,7 @@ fn shuffled(edit rng: random.Rng, count: Size) -> List<Size> {
 
 // Most sketches have little competition. Here about twenty applicants, who all ask for something,
 // compete for a few clubs, so there are long chains of bumps, and several at one club in a round.
-pub fn busy_school(seed: u32) -> School {
+pub fn busy_roster(seed: u32) -> Roster {
   var rng = random.new(seed), clubs = List<Club>(), applicants = List<Applicant>()
   (applicant_count, club_count) = (15 + rng.below(10), 3 + rng.below(4))
   groups = List.filled_by(rng.below(4), at => "G{at}")
@@ -103,8 +106,10 @@ pub fn busy_school(seed: u32) -> School {
   }
 
   drawn: Lottery? = if rng.below(2) == 0 { lottery_for(applicants, seed) } else { none }
-  School { title: "Sample", applicants, clubs, groups, lottery: drawn }
+  Roster { title: "Sample", applicants, clubs, groups, lottery: drawn }
 }
+
+pub fn busy_school(seed: u32) -> School { busy_roster(seed).for_display() }
 
 // Everyone whom the club is open to, in its order. Each entry in turn adds those whom it covers,
 // and the rest follow.

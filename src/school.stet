@@ -1,11 +1,8 @@
-// What the organizer supplies: the applicants with their rankings and groups, and the clubs with
+// A school as families see it: the applicants with their rankings and groups, and the clubs with
 // their capacities, priorities and limits. Applicants, clubs and groups are known by their
-// positions in the three lists.
-import ./direction
+// positions in the three lists. A School's names are ready to show, unlike a Roster's.
 import ./lottery { Lottery }
-import ./names
 import ./promises
-import ./short_names
 import ./wording
 import ./words
 
@@ -34,7 +31,7 @@ pub data School {
   clubs: List<Club>,
   groups: List<Text> = [],  // their names
   lottery: Lottery? = none,
-  has_short_names: Bool = false,
+  is_seed_secret: Bool = false,  // whether the published page leaves it out
 }
   where every applicant in applicants {
     every club in applicant.choices { club < clubs.size }
@@ -54,70 +51,6 @@ pub fn School.entry_name(self, entry: Priority) -> Text {
   }
 }
 
-// What each applicant is called wherever they're shown.
-fn School.shown_names(self) -> List<Text> {
-  claim result.size == @applicants.size
-  claim if @has_short_names {
-    short_names.is_unambiguous(result, @applicants.map(applicant => applicant.name), @groups)
-  } else {
-    every at, applicant in @applicants { result[at] == applicant.name }
-  }
-
-  full_names = @applicants.map(applicant => applicant.name)
-  if @has_short_names { short_names.distinct(full_names, @groups) } else { full_names }
-}
-
-// The applicants whom a name could mean: the one who has it in the file, or is shown by it, or else
-// all of those who are shown by it with a number.
-pub fn School.applicants_named(self, name: Str) -> List<Size> {
-  key = names.key(name)
-  exact = @applicants.find_where(applicant => names.key(applicant.name) == key)
-    else @shown_names().find_where(shown => names.key(shown) == key)
-  if exact is some(applicant) { return [applicant] }
-  if not @has_short_names { return [] }
-  everyone: List<Size> = List.filled_by(@applicants.size, at => at)
-  everyone.filter(at => names.key(short_names.shorten(@applicants[at].name)) == key)
-}
-
-// The same school as families see it. Its children's names are short if the file asks for that, and
-// every name keeps its place in a sentence.
-pub fn School.for_display(self) -> School {
-  claim result.applicants.size == @applicants.size and result.clubs.size == @clubs.size
-  claim every at, applicant in @applicants {
-    result.applicants[at].name == direction.closed(@shown_names()[at])
-      and result.applicants[at].choices == applicant.choices
-      and result.applicants[at].groups == applicant.groups
-  }
-
-  claim if not @has_short_names {
-    every at, applicant in @applicants {
-      result.applicants[at].name == direction.closed(applicant.name)
-    }
-  }
-
-  claim every at, club in @clubs {
-    result.clubs[at].name == direction.closed(club.name)
-      and result.clubs[at].capacity == club.capacity
-      and result.clubs[at].priorities == club.priorities
-      and result.clubs[at].limit == club.limit
-  }
-
-  claim result.groups.size == @groups.size and result.lottery == @lottery
-  claim every at, group in @groups { result.groups[at] == direction.closed(group) }
-
-  shown = @shown_names()
-  School {
-    title: @title,
-    applicants: List.filled_by(@applicants.size, at => {
-      Applicant { ..@applicants[at], name: direction.closed(shown[at]) }
-    }),
-    clubs: @clubs.map(one => Club { ..one, name: direction.closed(one.name) }),
-    groups: @groups.map(group => direction.closed(group)),
-    lottery: @lottery,
-    has_short_names: @has_short_names,
-  }
-}
-
 pub fn Club.listing(name: Str, capacity: Size, priorities: [Priority], limit: [Size] = []) -> Club {
   claim result.name == name and result.capacity == capacity and result.priorities == priorities
   claim result.limit == limit
@@ -131,6 +64,8 @@ pub fn Club.listing(name: Str, capacity: Size, priorities: [Priority], limit: [S
 
   Club { name, capacity, priorities, limit, positions }
 }
+
+pub fn Club.renamed(self, name: Str) -> Club { Club { ..self, name } }
 
 pub fn School.is_open(self, club: Club, applicant: Size) -> Bool {
   require applicant < @applicants.size

@@ -11,7 +11,8 @@ import unicode
 import ./direction
 import ./lottery
 import ./names
-import ./school { Applicant, Club, Priority, School }
+import ./roster { Roster }
+import ./school { Applicant, Club, Priority }
 
 pub data Mistake { line: Int, message: Text }
 
@@ -49,7 +50,7 @@ data Outline {
 }
 
 // The first mistake within a line is reported before any in how the lines refer to each other.
-pub fn parse(text: Str) -> School {
+pub fn parse(text: Str) -> Roster {
   // No child is entered twice, which could win them a second place, and nor is any club.
   claim if succeeds {
     every at, one in result.applicants {
@@ -88,13 +89,13 @@ pub fn parse(text: Str) -> School {
   check_group_names(groups, applicants)
   memberships = resolve_memberships(groups, applicants)
   limit_groups = resolve_limits(limits, clubs, groups, applicants)
-  School {
+  Roster {
     title: settings.get(:title) else default_title,
     applicants: resolve_applicants(applicants, clubs, memberships),
     clubs: resolve_clubs(clubs, groups, applicants, limit_groups),
     groups: groups.names(),
     lottery: settings.get(:lottery).map(seed => lottery.draw(seed, applicants.names())),
-    has_short_names: settings.has(:names),
+    wants_short_names: settings.has(:names),
   }
 }
 

@@ -13,7 +13,7 @@ const example = """
   """
 
 test "names match whatever their case and spacing" {
-  expected = School {
+  expected = Roster {
     title: "Spring: clubs",
     applicants: [
       Applicant { name: "Ada", choices: [1, 0] },
@@ -26,7 +26,7 @@ test "names match whatever their case and spacing" {
   expect parse("\u{feff}" + example.replace("\n", "\r\n")) == expected
 }
 
-expect parse("") == School { title: "Who gets which spot", applicants: [], clubs: [] }
+expect parse("") == Roster { title: "Who gets which spot", applicants: [], clubs: [] }
 
 fn complaint(text: Str) -> Text {
   _ = parse(text) catch mistake { return "{mistake.line}: {mistake.message}" }
@@ -52,7 +52,7 @@ test "each mistake is reported with its line" {
 }
 
 test "a group may come anywhere, be empty, share a child or have a club's name" {
-  school = parse("""
+  roster = parse("""
     club Art, 1 seat: year  6, Ada, ART
     Group Year 6: ben, Ada
     applicant Ada:
@@ -60,9 +60,9 @@ test "a group may come anywhere, be empty, share a child or have a club's name" 
     group Art: Ben
     group Returning:
     """)
-  expect school.groups == ["Year 6", "Art", "Returning"]
-  expect school.applicants.map(applicant => applicant.groups) == [[0], [0, 1]]
-  expect school.clubs[0].priorities == [:group(0), :child(0), :group(1)]
+  expect roster.groups == ["Year 6", "Art", "Returning"]
+  expect roster.applicants.map(applicant => applicant.groups) == [[0], [0, 1]]
+  expect roster.clubs[0].priorities == [:group(0), :child(0), :group(1)]
 }
 
 test "each mistake about a group is reported with its line" {
@@ -105,7 +105,7 @@ test "a seed is read as a title is, and there's only one" {
 }
 
 test "there's one names line at most, and it says short, whatever its case and spacing" {
-  expect parse(each("names: short", "Names:   SHORT ", " NAMES :\tShort\u{a0}")).has_short_names
+  expect parse(each("names: short", "Names:   SHORT ", " NAMES :\tShort\u{a0}")).wants_short_names
   expect complaint("\nnames:{each("", " initials", " full", " short names", " short: yes")}")
     == `2: a names line can only be "names: short"`
   expect complaint("names: short\n\nnames: short") == "3: there is already a names line"
@@ -114,16 +114,16 @@ test "there's one names line at most, and it says short, whatever its case and s
 
 test "a direction mark is dropped from a name, but other control characters are mistakes" {
   mark = each("\u{200e}", "\u{200f}", "\u{61c}")
-  school = parse("club {mark}Go, 1 seat:\napplicant A{mark}da {mark} Lee {mark}:")
-  expect school.clubs[0].name == "Go" and school.applicants[0].name == "Ada Lee"
+  roster = parse("club {mark}Go, 1 seat:\napplicant A{mark}da {mark} Lee {mark}:")
+  expect roster.clubs[0].name == "Go" and roster.applicants[0].name == "Ada Lee"
   expect complaint("title: Spring{mark}") == "1: this line has a control character"
   control = each("\u{202a}", "\u{202e}", "\u{2066}", "\u{2069}")
   expect complaint("applicant Ada{control}:") == "1: this line has a control character"
 }
 
 test "accents tell children apart" {
-  school = parse("applicant Zoe:\napplicant Zoë:\napplicant İpek:\napplicant ipek:")
-  expect school.applicants.size == 4
+  roster = parse("applicant Zoe:\napplicant Zoë:\napplicant İpek:\napplicant ipek:")
+  expect roster.applicants.size == 4
 }
 
 test "a comment or a title doesn't swallow the lines after an odd line break" {
@@ -141,39 +141,43 @@ test "a capacity is a whole number of seats" {
 }
 
 // `mention` says how a name is written in a list.
-fn lines_with(school: School, mention: fn(Str) -> Text) -> List<Text> {
-  var lines: List<Text> = ["title: {school.title}"]
-  if school.lottery is some(drawn) { lines.push("lottery: {drawn.seed}") }
-  for club in school.clubs {
-    list = club.priorities.map(entry => mention(school.entry_name(entry)))
+fn lines_with(roster: Roster, mention: fn(Str) -> Text) -> List<Text> {
+  var lines: List<Text> = ["title: {roster.title}"]
+  if roster.lottery is some(drawn) { lines.push("lottery: {drawn.seed}") }
+  for club in roster.clubs {
+    list = club.priorities.map(entry => match entry {
+      :child(applicant) => mention(roster.applicants[applicant].name)
+      :group(group) => mention(roster.groups[group])
+    })
+
     lines.push("club {club.name}, {club.capacity} seats: {list.join(", ")}")
-    limit = club.limit.map(group => mention(school.groups[group]))
+    limit = club.limit.map(group => mention(roster.groups[group]))
     if not limit.is_empty() { lines.push("limit {mention(club.name)}: {limit.join(", ")}") }
   }
 
-  for applicant in school.applicants {
-    list = applicant.choices.map(club => mention(school.clubs[club].name))
+  for applicant in roster.applicants {
+    list = applicant.choices.map(club => mention(roster.clubs[club].name))
     lines.push("applicant {applicant.name}: {list.join(", ")}")
   }
 
-  for at, group in school.groups {
-    members = school.applicants.filter(applicant => applicant.groups.has(at))
+  for at, group in roster.groups {
+    members = roster.applicants.filter(applicant => applicant.groups.has(at))
     lines.push("group {group}: {members.map(member => mention(member.name)).join(", ")}")
   }
 
   lines
 }
 
-fn lines_of(school: School) -> List<Text> { lines_with(school, name => name) }
+fn lines_of(roster: Roster) -> List<Text> { lines_with(roster, name => name) }
 
 test "a school that's written out reads back the same" (sketch: Sketch) {
-  school = sketch.school()
-  expect parse(lines_of(school).join("\n") + "\n") == school
+  roster = sketch.roster()
+  expect parse(lines_of(roster).join("\n") + "\n") == roster
 }
 
 // Each club's members at the end, by seat.
 fn outcome_of(lines: [Text]) -> Map<Text, List<Text>> {
-  school = parse(lines.join("\n"))
+  school = parse(lines.join("\n")).for_display()
   var outcome = Map<Text, List<Text>>()
   for at, bench in matching.run(school).benches {
     outcome[school.clubs[at].name] = bench.map(holder => school.applicants[holder].name)
@@ -184,7 +188,7 @@ fn outcome_of(lines: [Text]) -> Map<Text, List<Text>> {
 
 test "with a lottery, the order of the lines doesn't change who gets which spot" (seed: u32) {
   var rng = random.new(seed)
-  var lines = lines_of(School { ..samples.busy_school(seed), lottery: none }) + ["lottery: {seed}"]
+  var lines = lines_of(Roster { ..samples.busy_roster(seed), lottery: none }) + ["lottery: {seed}"]
   expected = outcome_of(lines)
   rng.shuffle(edit lines)
   expect outcome_of(lines) == expected
@@ -230,9 +234,9 @@ fn disguised(edit rng: random.Rng, name: Str) -> Text {
 
 test "whatever is hidden in a name, it means the same child, club or group" (seed: u32) {
   var rng = random.new(seed)
-  school = samples.busy_school(seed)
-  text = lines_with(school, name => disguised(edit rng, name)).join("\n")
-  expect parse(text) == school
+  roster = samples.busy_roster(seed)
+  text = lines_with(roster, name => disguised(edit rng, name)).join("\n")
+  expect parse(text) == roster
   (child, club) = (disguised(edit rng, "A1"), disguised(edit rng, "C1"))
   (lines, message) = each(
     ("applicant {child}:", "is already on line"),
@@ -258,10 +262,10 @@ fn retyped(edit rng: random.Rng, text: Str) -> Text {
 // Every name has an apostrophe at its start, in its middle and at its end.
 fn quoted(name: Str) -> Text { "'{name}'s {name}'" }
 
-fn quoted_school(seed: u32) -> School {
-  plain = samples.busy_school(seed)
+fn quoted_roster(seed: u32) -> Roster {
+  plain = samples.busy_roster(seed)
   applicants = plain.applicants.map(child => Applicant { ..child, name: quoted(child.name) })
-  School {
+  Roster {
     ..plain,
     applicants,
     clubs: plain.clubs.map(
@@ -274,9 +278,10 @@ fn quoted_school(seed: u32) -> School {
 
 test "however its apostrophes are typed, a file has the same children, draw and run" (seed: u32) {
   var rng = random.new(seed)
-  straight = quoted_school(seed)
+  straight = quoted_roster(seed)
   found = parse(retyped(edit rng, lines_of(straight).join("\n")))
-  expect found.lottery == straight.lottery and matching.run(found) == matching.run(straight)
+  expect found.lottery == straight.lottery
+  expect matching.run(found.for_display()) == matching.run(straight.for_display())
   for at, child in straight.applicants {
     expect found.applicants_named(retyped(edit rng, child.name)) == [at]
   }
@@ -294,7 +299,7 @@ test "however its apostrophes are typed, a name can't be entered twice" (seed: u
     ("applicant New: {club}, {club}", "is in this list twice"),
     ("club New, 1 seat: {child}, {child}", "is in this list twice"),
   )
-  text = "{lines_of(quoted_school(seed)).join("\n")}\n{lines}"
+  text = "{lines_of(quoted_roster(seed)).join("\n")}\n{lines}"
   expect complaint(retyped(edit rng, text)).contains(message)
 }
 
@@ -317,9 +322,9 @@ test "however its lines end, a file is read in full or refused" (
   sketch: Sketch,
   layouts: List<Layout>,
 ) {
-  school = sketch.school()
+  roster = sketch.roster()
   var text = "", endings = List<Ending>()
-  for at, line in lines_of(school) {
+  for at, line in lines_of(roster) {
     layout = layouts.get(at) else Layout { ending: :lf, comment: none }
     if layout.comment is some(ending) {
       text += "#\tA note{ending.characters}"
@@ -335,7 +340,7 @@ test "however its lines end, a file is read in full or refused" (
     return
   }
 
-  expect found == school
+  expect found == roster
 }
 
 test "a damaged file is read, or refused at one of its lines" (position: u16, new_byte: u8) {

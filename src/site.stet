@@ -54,7 +54,7 @@ fn lottery_section(school: School) -> Html {
   drawn = school.lottery else return ""
   lines: List<Html> = summary.draw_lines(school, drawn).map(line => "<li>{line}</li>\n")
   """
-    {if school.has_short_names { seed_withheld } else { how_to_check(drawn.seed) }}
+    {if school.is_seed_secret { seed_withheld } else { how_to_check(drawn.seed) }}
     <ul style="columns: 14em; list-style: none; padding: 0">{lines}</ul>
 
     """

@@ -1,5 +1,6 @@
 import ./lottery
 import ./matching
+import ./roster { Roster }
 import ./samples
 
 // The text inside each of these elements, in order.
@@ -10,16 +11,17 @@ fn contents(page: Str, tag: Str) -> List<Text> {
 }
 
 test "the note on tickets is only there if names are in full" {
-  has_short_names = each(false, true)
-  school = School {
+  wants_short_names = each(false, true)
+  roster = Roster {
     title: "",
     applicants: [],
     clubs: [],
     lottery: lottery.draw("7", []),
-    has_short_names,
+    wants_short_names,
   }
 
-  expect index(school, matching.run(school)).contains("A child's ticket is") != has_short_names
+  school = roster.for_display()
+  expect index(school, matching.run(school)).contains("A child's ticket is") != wants_short_names
 }
 
 test "the page has the outcome, the draw, and each applicant's own place, replay and story" (

@@ -3,7 +3,7 @@ import ./samples { Sketch }
 import ./school_file
 
 fn story_of(file: Str, hero: Size) -> Text {
-  school = school_file.parse(file)
+  school = school_file.parse(file).for_display()
   tell(school, matching.run(school), hero).text()
 }
 

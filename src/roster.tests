@@ -39,26 +39,38 @@ test "a child is found by their full name and as they're shown, and is never sho
   var rng = random.new(seed)
   drawn = confusing_names(edit rng, count + 2)
   lines = drawn[..2].map(name => "group {name}:") + drawn[2..].map(name => "applicant {name}:")
-  school = school_file.parse("names: short\n{lines.join("\n")}")
-  for at, shown in school.for_display().applicants {
-    expect school.applicants_named(shown.name) == [at]
-    expect school.applicants_named(school.applicants[at].name) == [at]
-    expect school.applicants_named(short_names.shorten(school.applicants[at].name)).size > 0
-    expect not school.groups.any(group => names.key(group) == names.key(shown.name))
+  roster = school_file.parse("names: short\n{lines.join("\n")}")
+  for at, shown in roster.for_display().applicants {
+    expect roster.applicants_named(shown.name) == [at]
+    expect roster.applicants_named(roster.applicants[at].name) == [at]
+    expect roster.applicants_named(short_names.shorten(roster.applicants[at].name)).size > 0
+    expect not roster.groups.any(group => names.key(group) == names.key(shown.name))
   }
 }
 
 test "short names change neither the draw nor anything that happens in the run" (seed: u32) {
-  var rng = random.new(seed), school = samples.busy_school(seed)
-  full_names = confusing_names(edit rng, school.applicants.size)
-  school = School {
-    ..school,
+  var rng = random.new(seed)
+  Roster { title, applicants, clubs, groups, lottery: drawn, .. } = samples.busy_roster(seed)
+  full_names = confusing_names(edit rng, applicants.size)
+  roster = Roster {
+    title,
     applicants: List.filled_by(full_names.size, at => {
-      Applicant { ..school.applicants[at], name: full_names[at] }
+      Applicant { ..applicants[at], name: full_names[at] }
     }),
-    lottery: school.lottery.map(drawn => lottery.draw(drawn.seed, full_names)),
+    clubs,
+    groups,
+    lottery: drawn.map(earlier => lottery.draw(earlier.seed, full_names)),
+    wants_short_names: true,
   }
 
-  shown = School { ..school, has_short_names: true }.for_display()
-  expect shown.lottery == school.lottery and matching.run(shown) == matching.run(school)
+  as_written = School {
+    title,
+    applicants: roster.applicants,
+    clubs,
+    groups,
+    lottery: roster.lottery,
+  }
+
+  shown = roster.for_display()
+  expect shown.lottery == roster.lottery and matching.run(shown) == matching.run(as_written)
 }
