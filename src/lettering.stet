@@ -71,13 +71,13 @@ pub fn Style.line(self, text: Str, x: Int, y: Int, width: Int) -> Html {
   shown = @cut(text, width)
   weight = if @is_bold { 700 } else { 400 }
   natural = @width_of(shown)
-  if natural <= F64(width) and not arial.has_rare_letter(shown) {
-    return "<text x='{x}' y='{y}' font-size='{@size}' font-weight='{weight}' fill='{@color}' text-anchor='{@anchor.name}'>{shown}</text>"
-  }
+  must_be_fitted = natural > F64(width) or arial.has_rare_letter(shown)
 
-  // A browser fits the line to this length, however wide its letters really are.
-  length = min(natural, F64(width)).ceil()
-  "<text x='{x}' y='{y}' font-size='{@size}' font-weight='{weight}' fill='{@color}' text-anchor='{@anchor.name}' textLength='{length}' lengthAdjust='spacingAndGlyphs'>{shown}</text>"
+  // A browser fits the line to this length, however wide its letters really are. An attribute
+  // that's none is left out.
+  length: F64? = if must_be_fitted { min(natural, F64(width)).ceil() } else { none }
+  adjust: Literal? = if must_be_fitted { "spacingAndGlyphs" } else { none }
+  "<text x='{x}' y='{y}' font-size='{@size}' font-weight='{weight}' fill='{@color}' text-anchor='{@anchor.name}' textLength='{length}' lengthAdjust='{adjust}'>{shown}</text>"
 }
 
 test "a long line is squeezed, and a very long one is cut short" {
