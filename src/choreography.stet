@@ -2,6 +2,7 @@
 // are in milliseconds from the start of the film.
 import ./matching { Event, Run }
 import ./school { School }
+import ./timeline { Key, Timeline }
 import ./yard { Needs, Plot, Point, Yard }
 
 const opening_time = 3500
@@ -24,8 +25,6 @@ pub data Scene {
 
 pub type Pose = standing | walking | cheering | sitting | refused | bumped | left_out
 
-pub data Key<T> { time: Int, value: T }
-
 // A figure glides between the keys of its path. Its other keys each hold until the next.
 pub data Figure {
   home: Point,
@@ -41,11 +40,13 @@ pub data Choreography {
   yard: Yard,
   plots: Map<Size, Plot>,      // by club
   figures: Map<Size, Figure>,  // by applicant
-  beats: List<Beat> = [],
-  finale: Int = opening_time,  // when the last round ends
+  beats: List<Beat>,
+  finale: Int,  // when the last round ends
+  timeline: Timeline,
 }
 
-pub fn Choreography.duration(self) -> Int { @finale + closing_time }
+// The yard and its figures, while their moves are being worked out.
+data Stage { yard: Yard, plots: Map<Size, Plot>, figures: Map<Size, Figure> }
 
 pub fn whole_school(school: School, run: Run) -> Scene {
   Scene {
@@ -73,26 +74,30 @@ pub fn arrange(
   scene: Scene,
   reading_time: fn([Event]) -> Int,
 ) -> Choreography {
-  var dance = set_stage(school, run, scene), released = List<Size>()
+  var stage = set_stage(school, run, scene), beats = List<Beat>(), released = List<Size>()
   for events in scene.events.chunks_by(event => event.round) {
-    start = dance.finale
+    start = end_of(beats)
     answer = start + walk_time + suspense_time
     end = answer + swap_time + reading_time(events)
     beat = Beat { round: events[0].round, events, start, answer, end }
     trying = Set.of(events.map(event => event.applicant))
-    dance.send_home(released.filter(applicant => not trying.has(applicant)), start)
+    stage.send_home(released.filter(applicant => not trying.has(applicant)), start)
     for arrivals in events.chunks_by(event => event.club) {
-      for index, event in arrivals { dance.act_out(event, index, arrivals.size, beat) }
+      for index, event in arrivals { stage.act_out(event, index, arrivals.size, beat) }
     }
 
     released = events.filter_map(event => event.turned_away())
-    dance.beats.push(beat)
-    dance.finale = end
+    beats.push(beat)
   }
 
-  dance.send_home(released, dance.finale)
-  dance
+  finale = end_of(beats)
+  stage.send_home(released, finale)
+  Stage { yard, plots, figures } = take stage
+  timeline = Timeline { duration: finale + closing_time }
+  Choreography { yard, plots, figures, beats, finale, timeline }
 }
+
+fn end_of(beats: [Beat]) -> Int { beats.last()?.end else opening_time }
 
 pub fn plan_yard(school: School, run: Run, scene: Scene) -> Yard {
   var crowds = List.filled(school.clubs.size, 0)
@@ -108,24 +113,24 @@ pub fn plan_yard(school: School, run: Run, scene: Scene) -> Yard {
   yard.plan(needs, scene.residents.size, scene.sign_cells)
 }
 
-fn set_stage(school: School, run: Run, scene: Scene) -> Choreography {
-  var dance = Choreography { yard: plan_yard(school, run, scene), plots: Map(), figures: Map() }
-  for at, club in scene.clubs { dance.plots[club] = dance.yard.plots[at] }
+fn set_stage(school: School, run: Run, scene: Scene) -> Stage {
+  var stage = Stage { yard: plan_yard(school, run, scene), plots: Map(), figures: Map() }
+  for at, club in scene.clubs { stage.plots[club] = stage.yard.plots[at] }
   for at, resident in scene.residents {
-    dance.figures[resident] = Figure.new(dance.yard.lawn_spot(at))
+    stage.figures[resident] = Figure.new(stage.yard.lawn_spot(at))
   }
 
   for event in scene.events {
-    if not dance.figures.has(event.applicant) {
-      dance.figures[event.applicant] = Figure.new(dance.yard.gate())
+    if not stage.figures.has(event.applicant) {
+      stage.figures[event.applicant] = Figure.new(stage.yard.gate())
     }
   }
 
-  dance
+  stage
 }
 
 // The event's applicant is one of `count` who come to the club in this round.
-fn Choreography.act_out(edit self, event: Event, index: Int, count: Int, beat: Beat) {
+fn Stage.act_out(edit self, event: Event, index: Int, count: Int, beat: Beat) {
   plot = @plots.get(event.club) else panic("a scene has the clubs of its events")
   spot = @yard.standing_spot(plot, index, count)
   edit newcomer = figure_of(edit @figures, event.applicant)
@@ -146,7 +151,7 @@ fn Choreography.act_out(edit self, event: Event, index: Int, count: Int, beat: B
   }
 }
 
-fn Choreography.send_home(edit self, applicants: [Size], start: Int) {
+fn Stage.send_home(edit self, applicants: [Size], start: Int) {
   for applicant in applicants {
     edit figure = figure_of(edit @figures, applicant)
     figure.walk(@yard, figure.home, start + delay(applicant), :left_out)

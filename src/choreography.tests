@@ -55,7 +55,7 @@ fn check_against_run(school: School, run: Run, scene: Scene) {
 
     expect figure.last_spot() == expected
     for times in [figure.path.map(key => key.time), figure.poses.map(key => key.time)] {
-      expect times.is_sorted() and times.all(time => time < dance.duration())
+      expect times.is_sorted() and times.all(time => time < dance.timeline.duration)
     }
   }
 }

@@ -1,7 +1,7 @@
 // Puts a whole animated picture together.
 import markup
 import ./art { Sign }
-import ./choreography { Choreography, Key }
+import ./choreography { Choreography }
 import ./labeling { Label }
 import ./lettering { Style }
 import ./matching { Run }
@@ -10,7 +10,7 @@ import ./promises
 import ./school { Club, School }
 import ./story
 import ./summary
-import ./timeline { Timeline }
+import ./timeline { Key }
 import ./words
 import ./yard { Point }
 
@@ -52,7 +52,7 @@ pub fn overview(school: School, run: Run, labels: Labels) -> Text {
     lawn_label,
     club => overview_sign(school, labels, club),
   )
-  frame(school.title, run, dance, scenery, panel.commentary(school, run, dance, timeline_of(dance)))
+  frame(school.title, run, dance, scenery, panel.commentary(school, run, dance))
 }
 
 fn overview_sign(school: School, labels: Labels, at: Size) -> Sign {
@@ -91,7 +91,7 @@ pub fn replay(school: School, run: Run, labels: Labels, hero: Size) -> Text {
     lawn_label,
     club => replay_sign(school, labels, club, hero),
   )
-  side = panel.narration(story.tell(school, run, hero), hero, dance, timeline_of(dance))
+  side = panel.narration(story.tell(school, run, hero), hero, dance)
   frame("{name}'s story · {school.title}", run, dance, scenery, side)
 }
 
@@ -108,8 +108,6 @@ fn replay_sign(school: School, labels: Labels, club: Size, hero: Size) -> Sign {
   Sign { ..overview_sign(school, labels, club), detail, ending }
 }
 
-fn timeline_of(dance: Choreography) -> Timeline { Timeline { duration: dance.duration() } }
-
 fn draw_yard(
   school: School,
   tags: [Label],
@@ -121,7 +119,7 @@ fn draw_yard(
   clubs = dance.plots.map((club, plot) => art.club(dance.yard, plot, club, sign(club)))
   figures = dance.figures.map((applicant, moves) => {
     art.figure(
-      timeline_of(dance),
+      dance.timeline,
       applicant,
       school.applicants[applicant].name,
       tags[applicant],
@@ -135,7 +133,7 @@ fn draw_yard(
 
 // The title, the number of the round, and a bar that fills as the film plays.
 fn header(title: Str, run: Run, dance: Choreography, width: Int) -> Html {
-  timeline = timeline_of(dance)
+  timeline = dance.timeline
   style = Style { size: 18, color: "#ffd977", is_bold: true, anchor: :end }
   rounds = run.events.last()?.round else 0
   var pieces: List<Html> = [
@@ -176,7 +174,8 @@ fn legend(width: Int) -> Html {
     """
 }
 
-// Kerning would set some pairs of letters further apart than their widths say.
+// The whole SVG file: the yard beside the panel, with the header above them and the legend below.
+// It turns kerning off, which would set some pairs of letters further apart than their widths say.
 fn frame(title: Str, run: Run, dance: Choreography, scenery: Html, side: Panel) -> Text {
   width = dance.yard.width + panel.width
   middle_height = max(dance.yard.height, side.height)

@@ -112,7 +112,7 @@ fn round_page(school: School, timeline: Timeline, beat: Beat, height: Int) -> Ht
 }
 
 // The rules, then a page for each round, and then the outcome.
-pub fn commentary(school: School, run: Run, dance: Choreography, timeline: Timeline) -> Panel {
+pub fn commentary(school: School, run: Run, dance: Choreography) -> Panel {
   proved require promises.is_true_run(school, run)
 
   var outcome =
@@ -126,6 +126,7 @@ pub fn commentary(school: School, run: Run, dance: Choreography, timeline: Timel
     Note(none, "Each club holds its best applicants so far, and releases the others."),
     Note(none, "No seat is final until nobody has a club left to try."),
   ]
+  timeline = dance.timeline
   opening = dance.beats.first()?.start else dance.finale
   var pieces: List<Html> = [
     timeline.between(0, opening, "{heading("How it works")}{page(rules, height)}"),
@@ -154,7 +155,8 @@ fn chapter_note(chapter: Chapter, hero: Size) -> Note {
 }
 
 // The whole story. Each chapter appears as it happens, and is highlighted until the next one does.
-pub fn narration(story: Story, hero: Size, dance: Choreography, timeline: Timeline) -> Panel {
+pub fn narration(story: Story, hero: Size, dance: Choreography) -> Panel {
+  timeline = dance.timeline
   answer_times = Map.of(dance.beats, beat => (beat.round, beat.answer))
   var times = story.chapters.map(chapter => {
     answer_times.get(chapter.event.round) else panic("a replay has every round of its story")

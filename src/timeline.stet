@@ -1,10 +1,11 @@
 // SVG's own animation, which needs no script, so it plays in an <img> too. Every animation lasts as
 // long as the film and then repeats. A viewer that can't animate shows the last frame.
 import markup
-import ./choreography { Key }
 import ./yard { Point }
 
 pub data Timeline { duration: Int }
+
+pub data Key<T> { time: Int, value: T }
 
 fn Timeline.key_times(self, times: [Int]) -> Text {
   times.map(time => (F64(time) / F64(@duration)).to_fixed(8).without_trailing_zeros()).join(";")
