@@ -1,11 +1,11 @@
 // What the yard and the figures look like. The shapes that repeat are in parts.html.
 import markup
 import ./choreography { Figure }
-import ./direction
 import ./labeling { Label, Space }
 import ./lettering { Style }
+import ./signage { Sign }
 import ./timeline { Timeline }
-import ./yard { Plot, Yard, aisle_width, cell_width, min_per_row }
+import ./yard { Plot, Yard, aisle_width, cell_width }
 
 pub const parts: Html = embed "parts.html"
 pub const grass = "#bfe0a0"
@@ -26,38 +26,6 @@ const hair_colors: List<Literal> = [
 ]
 
 const hair_styles = 4
-
-// The words on a club's sign. A long `detail` is cut short to leave room for its `ending`. A
-// `limit` has a line of its own, so that no detail can push it off.
-pub data Sign { name: Text, note: Text, detail: Text, ending: Text = "", limit: Text? }
-
-const max_sign_cells = 6
-const note_style = Style { size: 12, color: "#fff", anchor: :end }
-const detail_style = Style { size: 11, color: "#fff" }
-const limit_style = Style { size: 11, color: "#fff", is_bold: true }
-
-fn sign_width(plot_cells: Int) -> Int { min(plot_cells, max_sign_cells) * cell_width }
-
-fn note_width(plot_cells: Int, note: Str) -> Int {
-  note_style.width_of(note).ceil().to_int_clamped(0, sign_width(plot_cells) / 2)
-}
-
-// A club's name has what its note leaves of the sign's first line.
-pub fn sign_space(plot_cells: Int, note: Str) -> Space {
-  Space {
-    style: Style { size: 17, color: "#fff", is_bold: true },
-    width: sign_width(plot_cells) - 28 - note_width(plot_cells, note),
-  }
-}
-
-// The narrowest plot whose sign shows all of this name.
-pub fn cells_for_sign(name: Str, note: Str) -> Int {
-  for cells in min_per_row..=max_sign_cells {
-    if sign_space(cells, note).holds(name) { return cells }
-  }
-
-  panic("a club's label fits the film's sign")
-}
 
 // An applicant's name takes one line or two below the feet.
 pub const tag_space = Space {
@@ -101,43 +69,14 @@ pub fn ground(yard: Yard, lawn_label: Str) -> Html {
   Html.join(pieces)
 }
 
-// As many words as a small line of the sign has room for.
-fn brief(style: Style, text: Str, sign_width: Int) -> Text {
-  lines = style.wrap(text, sign_width - 36)
-  if lines.size == 1 { lines[0] } else { direction.closed("{lines[0]} …") }
-}
-
-pub fn club(yard: Yard, plot: Plot, number: Size, sign: Sign) -> Html {
-  color = club_colors[number % club_colors.size]
-  width = sign_width(yard.per_row)
-  left = yard.middle(plot) - width / 2
-
-  // A sign with a limit takes up most of the gaps above and below it.
-  (gap, height) = if sign.limit is none { (12, 44) } else { (3, 56) }
-  top = plot.top + gap
-  space = sign_space(yard.per_row, sign.note)
-  name = space.style.line(sign.name, left + 10, top + 19, space.width)
-  note =
-    note_style.line(sign.note, left + width - 10, top + 18, note_width(yard.per_row, sign.note))
-  words = brief(detail_style, sign.detail, width) + sign.ending
-  detail = detail_style.line(words, left + 10, top + 36, width - 20)
-  limit: Html = match sign.limit {
-    some(text) => limit_style.line(brief(limit_style, text, width), left + 10, top + 50, width - 20)
-    none => ""
-  }
-
+pub fn club(yard: Yard, plot: Plot, sign: Sign) -> Html {
+  color = club_colors[sign.club % club_colors.size]
   seats: List<Html> = List.filled_by(plot.seats, seat => {
     spot = yard.seat(plot, seat)
     "<use href='#seat' x='{spot.x}' y='{spot.y}'/>"
   })
 
-  "<g class='club' color='{color}'><rect x='{left}' y='{top}' width='{width}' height='{height}' rx='8' fill='{color}'/>{name}{note}{detail}{limit}{seats}</g>\n"
-}
-
-fn name_tag(label: Label) -> Html {
-  Html.join(List.filled_by(label.size, at => {
-    tag_space.style.line(label[at], 0, 14 + 12 * at, tag_space.width)
-  }))
+  "<g class='club' color='{color}'>{sign.draw(yard, plot, color)}{seats}</g>\n"
 }
 
 // An applicant looks the same in every film of a run. The shirt shows which choice they're on.
@@ -160,7 +99,7 @@ pub fn figure(
     <rect x='-10' y='-33' width='20' height='21' rx='6' fill='{shirts[applicant % shirts.size]}'/>
     <circle cy='-44' r='11' fill='{skin}'/>
     <use href='#hair-{applicant % hair_styles}' fill='{hair_colors[applicant % hair_colors.size]}'/>
-    <g fill='none' stroke-linecap='round'>{pose}</g>{number}{name_tag(tag)}</g>
+    <g fill='none' stroke-linecap='round'>{pose}</g>{number}{tag_space.draw(tag, 0, 14)}</g>
     """
   "{timeline.along(moves.path, body)}\n"
 }

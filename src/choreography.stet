@@ -18,9 +18,9 @@ const most_empty_seats = 24
 // What a film shows. Residents start on the lawn, and anyone else comes in by the gate.
 pub data Scene {
   clubs: List<Size>,
+  needs: List<Needs>,  // of those clubs' plots
   events: List<Event>,
   residents: List<Size>,
-  sign_cells: Int = yard.min_per_row,  // how wide a plot has to be for the names on the signs
 }
 
 pub type Pose = standing | walking | cheering | sitting | refused | bumped | left_out
@@ -48,33 +48,46 @@ pub data Choreography {
 // The yard and its figures, while their moves are being worked out.
 data Stage { yard: Yard, plots: Map<Size, Plot>, figures: Map<Size, Figure> }
 
-pub fn whole_school(school: School, run: Run) -> Scene {
-  Scene {
-    clubs: List.filled_by(school.clubs.size, club => club),
-    events: run.events,
-    residents: List.filled_by(school.applicants.size, applicant => applicant),
+fn Scene.new(
+  school: School,
+  run: Run,
+  take clubs: List<Size>,
+  take events: List<Event>,
+  take residents: List<Size>,
+) -> Scene {
+  var crowds = List.filled(school.clubs.size, 0)
+  for arrivals in events.chunks_by(event => (event.round, event.club)) {
+    crowds[arrivals[0].club] = max(crowds[arrivals[0].club], arrivals.size)
   }
+
+  needs = clubs.map(club => Needs {
+    seats: min(school.clubs[club].capacity, run.benches[club].size + most_empty_seats),
+    standing: crowds[club],
+  })
+
+  Scene { clubs, needs, events, residents }
+}
+
+pub fn whole_school(school: School, run: Run) -> Scene {
+  clubs: List<Size> = List.filled_by(school.clubs.size, club => club)
+  everyone: List<Size> = List.filled_by(school.applicants.size, applicant => applicant)
+  Scene(school, run, clubs, run.events, everyone)
 }
 
 // The clubs that the hero tried, in that order, with everyone who ever sat there.
-pub fn around(run: Run, hero: Size) -> Scene {
+pub fn around(school: School, run: Run, hero: Size) -> Scene {
   clubs = run.events.filter(event => event.applicant == hero).map(event => event.club)
   events = run.events.filter(event => {
     takes_a_seat = event.answer is :held(_) | :held_instead_of(_, _)
     clubs.has(event.club) and (takes_a_seat or event.applicant == hero)
   })
 
-  Scene { clubs, events, residents: [hero] }
+  Scene(school, run, clubs, events, [hero])
 }
 
 // `reading_time` says how long to rest after a round with these events.
-pub fn arrange(
-  school: School,
-  run: Run,
-  scene: Scene,
-  reading_time: fn([Event]) -> Int,
-) -> Choreography {
-  var stage = set_stage(school, run, scene), beats = List<Beat>(), released = List<Size>()
+pub fn arrange(scene: Scene, plot_cells: Int, reading_time: fn([Event]) -> Int) -> Choreography {
+  var stage = set_stage(scene, plot_cells), beats = List<Beat>(), released = List<Size>()
   for events in scene.events.chunks_by(event => event.round) {
     start = end_of(beats)
     answer = start + walk_time + suspense_time
@@ -99,22 +112,9 @@ pub fn arrange(
 
 fn end_of(beats: [Beat]) -> Int { beats.last()?.end else opening_time }
 
-pub fn plan_yard(school: School, run: Run, scene: Scene) -> Yard {
-  var crowds = List.filled(school.clubs.size, 0)
-  for arrivals in scene.events.chunks_by(event => (event.round, event.club)) {
-    crowds[arrivals[0].club] = max(crowds[arrivals[0].club], arrivals.size)
-  }
-
-  needs = scene.clubs.map(club => Needs {
-    seats: min(school.clubs[club].capacity, run.benches[club].size + most_empty_seats),
-    standing: crowds[club],
-  })
-
-  yard.plan(needs, scene.residents.size, scene.sign_cells)
-}
-
-fn set_stage(school: School, run: Run, scene: Scene) -> Stage {
-  var stage = Stage { yard: plan_yard(school, run, scene), plots: Map(), figures: Map() }
+fn set_stage(scene: Scene, plot_cells: Int) -> Stage {
+  planned = yard.plan(scene.needs, scene.residents.size, plot_cells)
+  var stage = Stage { yard: planned, plots: Map(), figures: Map() }
   for at, club in scene.clubs { stage.plots[club] = stage.yard.plots[at] }
   for at, resident in scene.residents {
     stage.figures[resident] = Figure.new(stage.yard.lawn_spot(at))

@@ -13,7 +13,7 @@ fn Figure.resting_spot(self, time: Int) -> Point {
 
 // Goes through the whole run's events, whichever of them the scene has.
 fn check_against_run(school: School, run: Run, scene: Scene) {
-  dance = arrange(school, run, scene, _ => 100)
+  dance = arrange(scene, yard.cells_for(scene.needs), _ => 100)
   for beat in dance.beats {
     time = beat.end - 1
     var seats = Map<Size, Point>()
@@ -63,7 +63,9 @@ fn check_against_run(school: School, run: Run, scene: Scene) {
 fn check_every_scene(school: School) {
   run = matching.run(school)
   check_against_run(school, run, whole_school(school, run))
-  for hero in 0..school.applicants.size { check_against_run(school, run, around(run, hero)) }
+  for hero in 0..school.applicants.size {
+    check_against_run(school, run, around(school, run, hero))
+  }
 }
 
 test "after each round, everyone is where the run put them" (sketch: Sketch) {

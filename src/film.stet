@@ -1,13 +1,14 @@
 // Puts a whole animated picture together.
 import markup
-import ./art { Sign }
+import ./art
 import ./choreography { Choreography }
 import ./labeling { Label }
 import ./lettering { Style }
 import ./matching { Run }
 import ./panel { Panel }
 import ./promises
-import ./school { Club, School }
+import ./school { School }
+import ./signage { Sign }
 import ./story
 import ./summary
 import ./timeline { Key }
@@ -18,40 +19,32 @@ const header_height = 64
 const footer_height = 36
 
 // What each club and each applicant is called, in the film and in every replay.
-pub data Labels { signs: List<Text>, tags: List<Label> }
+pub data Labels { signs: List<Label>, tags: List<Label> }
 
 // The signs are lettered for the film's yard, and a replay's is widened if they need it.
 pub fn labels_of(school: School, run: Run) -> Labels {
-  plot_cells = choreography.plan_yard(school, run, choreography.whole_school(school, run)).per_row
-  notes = school.clubs.map(seats_note)
+  plot_cells = yard.cells_for(choreography.whole_school(school, run).needs)
   signs = labeling.distinct(
     school.clubs.map(club => club.name),
-    notes.map(note => art.sign_space(plot_cells, note)),
+    school.clubs.map(club => signage.label_space(plot_cells, club.capacity)),
   )
   tags = labeling.distinct(
     school.applicants.map(applicant => applicant.name),
     List.filled(school.applicants.size, art.tag_space),
   )
-  Labels { signs: signs.map(lines => lines[0]), tags }
+  Labels { signs, tags }
 }
-
-fn seats_note(club: Club) -> Text { club.capacity.with_noun("seat", "seats") }
 
 // Everyone in the school, round by round.
 pub fn overview(school: School, run: Run, labels: Labels) -> Text {
   proved require promises.is_true_run(school, run)
 
   scene = choreography.whole_school(school, run)
-  dance = choreography.arrange(school, run, scene, events => 1500 + 500 * min(events.size, 8))
+  signs = scene.clubs.map(club => overview_sign(school, labels, club))
+  plot_cells = signage.cells_for(scene.needs, signs)
+  dance = choreography.arrange(scene, plot_cells, events => 1500 + 500 * min(events.size, 8))
   lawn_label = "Everyone starts on the lawn, and comes back if they run out of choices."
-  scenery = draw_yard(
-    school,
-    labels.tags,
-    dance,
-    none,
-    lawn_label,
-    club => overview_sign(school, labels, club),
-  )
+  scenery: Html = "{draw_yard(dance, signs, lawn_label)}{draw_figures(school, labels, dance, none)}"
   frame(school.title, run, dance, scenery, panel.commentary(school, run, dance))
 }
 
@@ -60,8 +53,9 @@ fn overview_sign(school: School, labels: Labels, at: Size) -> Sign {
   listed = club.priorities.map(entry => school.entry_name(entry))
   tie_break = if school.lottery is none { "sign-up order" } else { "lottery" }
   Sign {
-    name: labels.signs[at],
-    note: seats_note(club),
+    club: at,
+    label: labels.signs[at],
+    seats: club.capacity,
     detail: "Priority: {if listed.is_empty() { tie_break } else { listed.join(", ") }}",
     limit: if club.limit.is_empty() { none } else { "Only for {school.limit_names(club)}" },
   }
@@ -72,25 +66,14 @@ pub fn replay(school: School, run: Run, labels: Labels, hero: Size) -> Text {
   proved require promises.is_true_run(school, run)
 
   name = school.applicants[hero].name
-  var scene = choreography.around(run, hero)
-  for club in scene.clubs {
-    cells = art.cells_for_sign(labels.signs[club], seats_note(school.clubs[club]))
-    scene.sign_cells = max(scene.sign_cells, cells)
-  }
-
-  dance = choreography.arrange(school, run, scene, events => {
+  scene = choreography.around(school, run, hero)
+  signs = scene.clubs.map(club => replay_sign(school, labels, club, hero))
+  dance = choreography.arrange(scene, signage.cells_for(scene.needs, signs), events => {
     if events.any(event => event.involves(hero)) { 5000 } else { 500 }
   })
 
   lawn_label = "This shows the clubs that {name} tried, and everyone who sat there."
-  scenery = draw_yard(
-    school,
-    labels.tags,
-    dance,
-    hero,
-    lawn_label,
-    club => replay_sign(school, labels, club, hero),
-  )
+  scenery: Html = "{draw_yard(dance, signs, lawn_label)}{draw_figures(school, labels, dance, hero)}"
   side = panel.narration(story.tell(school, run, hero), hero, dance)
   frame("{name}'s story · {school.title}", run, dance, scenery, side)
 }
@@ -108,27 +91,20 @@ fn replay_sign(school: School, labels: Labels, club: Size, hero: Size) -> Sign {
   Sign { ..overview_sign(school, labels, club), detail, ending }
 }
 
-fn draw_yard(
-  school: School,
-  tags: [Label],
-  dance: Choreography,
-  hero: Size?,
-  lawn_label: Str,
-  sign: fn(Size) -> Sign,
-) -> Html {
-  clubs = dance.plots.map((club, plot) => art.club(dance.yard, plot, club, sign(club)))
-  figures = dance.figures.map((applicant, moves) => {
-    art.figure(
-      dance.timeline,
-      applicant,
-      school.applicants[applicant].name,
-      tags[applicant],
-      moves,
-      applicant == hero,
-    )
+fn draw_yard(dance: Choreography, signs: [Sign], lawn_label: Str) -> Html {
+  clubs = signs.map(sign => {
+    plot = dance.plots.get(sign.club) else panic("each sign's club has a plot")
+    art.club(dance.yard, plot, sign)
   })
 
-  "{art.ground(dance.yard, lawn_label)}\n{clubs}{figures}"
+  "{art.ground(dance.yard, lawn_label)}\n{clubs}"
+}
+
+fn draw_figures(school: School, labels: Labels, dance: Choreography, hero: Size?) -> List<Html> {
+  dance.figures.map((applicant, moves) => {
+    name = school.applicants[applicant].name
+    art.figure(dance.timeline, applicant, name, labels.tags[applicant], moves, applicant == hero)
+  })
 }
 
 // The title, the number of the round, and a bar that fills as the film plays.

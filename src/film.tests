@@ -71,7 +71,7 @@ test "a replay's sign is widened only if it needs that to show the film's label"
   school = school_of("club Choir, 9 seats:\nclub {club}, 1 seat:\napplicant Ada: {club}")
   run = matching.run(school)
   labels = labels_of(school, run)
-  sign = ">{labels.signs[1]}</text>"
+  sign = ">{labels.signs[1][0]}</text>"
   expect overview(school, run, labels).contains(sign)
   picture = replay(school, run, labels, 0)
   expect picture.contains(sign) and picture.contains("width='{width}' height='44'")

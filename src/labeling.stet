@@ -1,4 +1,5 @@
 // The names on signs and tags, where there isn't always room for all of a name.
+import markup
 import ./abridging
 import ./direction
 import ./lettering { Style }
@@ -18,6 +19,13 @@ fn Space.cut(self, text: Str) -> Label {
 }
 
 pub fn Space.holds(self, text: Str) -> Bool { @cut(text).join(" ") == text }
+
+// The first line's baseline is at y.
+pub fn Space.draw(self, label: Label, x: Int, y: Int) -> Html {
+  Html.join(
+    List.filled_by(label.size, at => @style.line(label[at], x, y + at * @style.size, @width))
+  )
+}
 
 // Two labels are alike if they have the same look. SVG can't hold U+FFFE or U+FFFF, so each of them
 // is drawn as U+FFFD.

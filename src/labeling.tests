@@ -1,12 +1,13 @@
 import ./art
+import ./signage
 
 fn tags(full_names: [Text]) -> List<Text> {
   labels = distinct(full_names, List.filled(full_names.size, art.tag_space))
   labels.map(lines => lines.join(" / "))
 }
 
-fn signs(clubs: [(Text, Text)], plot_cells: Int = 4) -> List<Text> {
-  spaces = clubs.map(((_, note)) => art.sign_space(plot_cells, note))
+fn signs(clubs: [(Text, Size)], plot_cells: Int = 4) -> List<Text> {
+  spaces = clubs.map(((_, seats)) => signage.label_space(plot_cells, seats))
   distinct(clubs.map(((name, _)) => name), spaces).map(lines => lines[0])
 }
 
@@ -21,25 +22,22 @@ test "tags that would be alike keep what tells them apart, and others stay as th
 
 test "signs that are only cut in different places are told apart too" {
   expect signs([
-    ("Creative Writing and Drama (Monday)", "1 seat"),
-    ("Creative Writing and Drama (Tuesday)", "12 seats"),
+    ("Creative Writing and Drama (Monday)", 1),
+    ("Creative Writing and Drama (Tuesday)", 12),
   ]) == ["Creative Writing a… (Monday)", "Creative Writing… (Tuesday)"]
 }
 
 // The small f is narrower, so the narrower sign would cut the two names in different places.
 test "that's so even if their case differs" {
   rest = "Garcia {"龙".repeat(19)}虎"
-  clubs: List<(Text, Text)> = [
-    ("AFernandez {rest} 2", "5 seats"),
-    ("Afernandez {rest} 1", "1 seat"),
-  ]
+  clubs: List<(Text, Size)> = [("AFernandez {rest} 2", 5), ("Afernandez {rest} 1", 1)]
   found = signs(clubs, plot_cells: 5)
   expect found[0].ends_with("… 2") and found[1].ends_with("… 1")
 }
 
 test "a new label that's like another one shows that difference too" {
   clubs: List<Text> = ["Drama (Monday)", "Drama (Tuesday)", "Poetry (Monday)", "Poetry (Tuesday)"]
-  expect signs(clubs.map(club => ("Creative Writing and {club}", "1 seat"))) == [
+  expect signs(clubs.map(club => ("Creative Writing and {club}", 1))) == [
     "Creative Writ… Drama (Monday)",
     "Creative Wri… Drama (Tuesday)",
     "Creative Writ… Poetry (Monday)",

@@ -9,7 +9,7 @@ pub const aisle_width = 40
 pub const sign_height = 62
 const lawn_sign_height = 30
 const min_width = 600
-pub const min_per_row = 4
+const min_per_row = 4
 
 pub data Point { x: Int, y: Int }
 
@@ -28,10 +28,13 @@ pub data Yard {
   lawn_spots: Int,
 }
 
-// Each plot is at least `sign_cells` across.
-pub fn plan(needs: [Needs], lawn_spots: Int, sign_cells: Int = min_per_row) -> Yard {
+// The fewest cells across a plot that suit these figures. A large club gets more rows as well.
+pub fn cells_for(needs: [Needs]) -> Int {
   most = needs.map(need => max(need.seats, need.standing)).max() else 0
-  per_row = max(most.clamp(min_per_row, max(6, (3 * most).isqrt())), sign_cells)
+  most.clamp(min_per_row, max(6, (3 * most).isqrt()))
+}
+
+pub fn plan(needs: [Needs], lawn_spots: Int, per_row: Int) -> Yard {
   columns = max(needs.size - 1, 0).isqrt() + 1
   pitch = per_row * cell_width + aisle_width
   grid_width = columns * pitch + aisle_width

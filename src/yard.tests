@@ -1,7 +1,8 @@
 type Crowd = Int where 0 <= it <= 20
 
 fn yard_for(sizes: [(Crowd, Crowd)], lawn_spots: Crowd) -> Yard {
-  plan(sizes.map(((seats, standing)) => Needs { seats, standing }), lawn_spots)
+  needs = sizes.map(((seats, standing)) => Needs { seats, standing })
+  plan(needs, lawn_spots, cells_for(needs))
 }
 
 test "every spot is in the picture, and has its cell to itself" (
