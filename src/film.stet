@@ -24,11 +24,11 @@ pub data Labels { signs: List<Label>, tags: List<Label> }
 // The signs are lettered for the film's yard, and a replay's is widened if they need it.
 pub fn labels_of(school: School, run: Run) -> Labels {
   plot_cells = yard.cells_for(choreography.whole_school(school, run).needs)
-  signs = labeling.distinct(
+  signs = labeling.label_all(
     school.clubs.map(club => club.name),
     school.clubs.map(club => signage.label_space(plot_cells, club.capacity)),
   )
-  tags = labeling.distinct(
+  tags = labeling.label_all(
     school.applicants.map(applicant => applicant.name),
     List.filled(school.applicants.size, art.tag_space),
   )

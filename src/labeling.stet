@@ -34,49 +34,57 @@ fn look(label: Label) -> Text {
   names.key(drawn).replace(" …", "…")
 }
 
+// A name, and its label so far.
+data Draft { name: Str, space: Space, label: Label, state: State = :clear }
+
+type State =
+  | clear               // Cut short, it's like no other, so its label never changes.
+  | unclear(Set<Size>)  // Its label has to keep these letters, which tell it from other names.
+  | needs_number        // No label that fits can tell it from the others.
+
+// Gives each name a label that fits its own space, and is unlike all the others.
+pub fn label_all(full_names: [Text], spaces: [Space]) -> List<Label> {
+  require full_names.size == spaces.size
+
+  var drafts = List.filled_by(spaces.size, at => {
+    Draft { name: full_names[at], space: spaces[at], label: spaces[at].cut(full_names[at]) }
+  })
+
+  // The unclear names are all fitted to one space, so that two can't differ just by where they're
+  // cut.
+  groups = unclear_groups(drafts)
+  if groups.flat_map(group => group).min_by(at => spaces[at].width) is some(narrowest) {
+    tell_apart(edit drafts, groups, spaces[narrowest])
+    number_the_rest(edit drafts, spaces[narrowest])
+  }
+
+  var labels = List<Label>()
+  for draft in take drafts { labels.push(take draft.label) }
+  labels
+}
+
 // The groups of two or more members that share a look.
 fn alike(members: [Size], look_of: fn(Size) -> Text) -> List<List<Size>> {
   members.group_by(look_of).values().filter(group => group.size > 1)
 }
 
-// Gives each name a label that fits its own space, and is unlike all the others.
-pub fn distinct(full_names: [Text], spaces: [Space]) -> List<Label> {
-  require full_names.size == spaces.size
-
-  var labels = List.filled_by(spaces.size, at => spaces[at].cut(full_names[at]))
-  groups = unclear_groups(full_names, spaces, labels)
-
-  // These are all fitted to one space, so that two can't differ just by where they're cut.
-  narrowest = groups.flat_map(group => group).min_by(at => spaces[at].width) else return labels
-  space = spaces[narrowest]
-  left_over = tell_apart(edit labels, full_names, groups, space)
-  var taken = Set<Text>()
-  for at, label in labels {
-    if not left_over.has(at) { _ = taken.add(look(label)) }
-  }
-
-  for at in left_over {
-    labels[at] = space.numbered(full_names[at], " #{at + 1}")
-
-    // Someone's name may look just like that, but no name has a colon.
-    if taken.has(look(labels[at])) { labels[at] = space.numbered(full_names[at], " : #{at + 1}") }
-    _ = taken.add(look(labels[at]))
-  }
-
-  if taken.size != labels.size { panic("two labels are alike") }
-  labels
+// The names whose labels are alike, of those that aren't waiting for a number.
+fn alike_labels(drafts: [Draft]) -> List<List<Size>> {
+  everyone: List<Size> = List.filled_by(drafts.size, at => at)
+  alike(everyone.filter(at => drafts[at].state is not :needs_number), at => look(drafts[at].label))
 }
 
-// The names whose labels are alike. Those in spaces of two widths also count if even the wider one
-// would cut them alike, since "Drama…" and "Dram…" don't say which is which.
-fn unclear_groups(full_names: [Text], spaces: [Space], labels: [Label]) -> List<List<Size>> {
-  everyone: List<Size> = List.filled_by(labels.size, at => at)
-  var groups = alike(everyone, at => look(labels[at]))
-  for width, owners in everyone.group_by(at => spaces[at].width) {
-    narrower = everyone.filter(at => spaces[at].width < width)
+// The names that are alike once they're cut short. Those in spaces of two widths also count if even
+// the wider one would cut them alike, since "Drama…" and "Dram…" don't say which is which.
+fn unclear_groups(drafts: [Draft]) -> List<List<Size>> {
+  var groups = alike_labels(drafts)
+  everyone: List<Size> = List.filled_by(drafts.size, at => at)
+  for width, owners in everyone.group_by(at => drafts[at].space.width) {
+    narrower = everyone.filter(at => drafts[at].space.width < width)
     if narrower.is_empty() { continue }
-    for group in alike(owners + narrower, at => look(spaces[owners[0]].cut(full_names[at]))) {
-      if group.any(at => spaces[at].width == width) { groups.push(group) }
+    wider = drafts[owners[0]].space
+    for group in alike(owners + narrower, at => look(wider.cut(drafts[at].name))) {
+      if group.any(at => drafts[at].space.width == width) { groups.push(group) }
     }
   }
 
@@ -84,52 +92,71 @@ fn unclear_groups(full_names: [Text], spaces: [Space], labels: [Label]) -> List<
 }
 
 // Changes the labels in each group to show how they differ. A new label may be like some other one,
-// and then it has to show that difference too. Returns the names for which that can't fit.
-fn tell_apart(
-  edit labels: List<Label>,
-  full_names: [Text],
-  unclear: [List<Size>],
-  space: Space,
-) -> Set<Size> {
-  var telling = Map.of(unclear.flat_map(group => group), at => (at, Set<Size>()))
-  var groups = copy unclear, left_over = Set<Size>()
-  everyone: List<Size> = List.filled_by(labels.size, at => at)
+// and then it has to show that difference too. The loop ends, since a name that has no new
+// difference to show drops out.
+fn tell_apart(edit drafts: List<Draft>, unclear: [List<Size>], space: Space) {
+  for at in unclear.flat_map(group => group) { drafts[at].state = :unclear(Set()) }
+  var groups = copy unclear
   while not groups.is_empty() {
-    var has_grown = Set<Size>()
-    for group in groups {
-      spelled = group.map(at => abridging.letters_of(full_names[at]))
-      for member, differences in abridging.differences(spelled) {
-        edit letters = telling.get(group[member]) else continue
-        for letter in differences {
-          if letters.add(letter) { _ = has_grown.add(group[member]) }
-        }
-      }
-    }
+    for at, letters in differences(drafts, groups) { drafts[at].show(letters, space) }
+    groups = alike_labels(drafts)
+  }
+}
 
-    // The loop ends, since a name that has no new difference to show is left over.
-    for at in Set.of(groups.flat_map(group => group)) {
-      letters = telling.get(at) else continue  // A label that was clear stays as it is.
-      if has_grown.has(at) and space.abridged(full_names[at], letters.keys()) is some(label) {
-        labels[at] = label
-      } else {
-        _ = left_over.add(at)
-      }
+// For each name in these groups, the letters at which it first differs from the others in them.
+fn differences(drafts: [Draft], groups: [List<Size>]) -> Map<Size, List<Size>> {
+  var found = Map<Size, List<Size>>()
+  for group in groups {
+    spelled = group.map(at => abridging.letters_of(drafts[at].name))
+    for member, letters in abridging.differences(spelled) {
+      found.get_or_insert(group[member], []).extend(letters)
     }
-
-    groups = alike(everyone.filter(at => not left_over.has(at)), at => look(labels[at]))
   }
 
-  left_over
+  found
+}
+
+// Has an unclear label keep these letters too. If none is new, or they don't fit, it needs a
+// number.
+fn Draft.show(edit self, letters: [Size], space: Space) {
+  :unclear(shown) = @state else return
+  telling = shown.union(Set.of(letters))
+  if telling.size > shown.size and space.abridged(@name, telling.keys()) is some(label) {
+    @label = label
+    @state = :unclear(telling)
+  } else {
+    @state = :needs_number
+  }
+}
+
+// Ends each label that's still unclear with its name's position.
+fn number_the_rest(edit drafts: List<Draft>, space: Space) {
+  var taken = Set<Text>()
+  for draft in drafts {
+    if draft.state is not :needs_number { _ = taken.add(look(draft.label)) }
+  }
+
+  for at, edit draft in drafts {
+    if draft.state is not :needs_number { continue }
+    draft.label = space.numbered(draft.name, " ", at + 1)
+
+    // Someone's name may look just like that, but no name has a colon.
+    if taken.has(look(draft.label)) { draft.label = space.numbered(draft.name, " : ", at + 1) }
+    _ = taken.add(look(draft.label))
+  }
+
+  if taken.size != drafts.size { panic("two labels are alike") }
 }
 
 fn Space.abridged(self, name: Str, telling: [Size]) -> Label? {
-  text = try abridging.keeping(abridging.letters_of(name), telling, draft => @holds(draft))
+  text = try abridging.keeping(abridging.letters_of(name), telling, attempt => @holds(attempt))
   @cut(direction.closed(text))
 }
 
-fn Space.numbered(self, name: Str, ending: Str) -> Label {
-  text = abridging.start_before(abridging.letters_of(name), ending, draft => @holds(draft))
+// As much of the name's start as fits before the separator and the number.
+fn Space.numbered(self, name: Str, separator: Str, number: Int) -> Label {
+  letters = abridging.letters_of(name)
+  start = abridging.start_before(letters, separator, attempt => @holds("{attempt}#{number}"))
     else panic("a sign or a tag has room for a position")
-  (start, some(number)) = text.cut_last('#') else panic("the ending has a number")
   @cut("{direction.closed(start)}#{number}")
 }

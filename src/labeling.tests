@@ -2,13 +2,13 @@ import ./art
 import ./signage
 
 fn tags(full_names: [Text]) -> List<Text> {
-  labels = distinct(full_names, List.filled(full_names.size, art.tag_space))
+  labels = label_all(full_names, List.filled(full_names.size, art.tag_space))
   labels.map(lines => lines.join(" / "))
 }
 
 fn signs(clubs: [(Text, Size)], plot_cells: Int = 4) -> List<Text> {
   spaces = clubs.map(((_, seats)) => signage.label_space(plot_cells, seats))
-  distinct(clubs.map(((name, _)) => name), spaces).map(lines => lines[0])
+  label_all(clubs.map(((name, _)) => name), spaces).map(lines => lines[0])
 }
 
 test "tags that would be alike keep what tells them apart, and others stay as they are" {
