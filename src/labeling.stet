@@ -22,9 +22,12 @@ pub fn Space.holds(self, text: Str) -> Bool { @cut(text).join(" ") == text }
 
 // The first line's baseline is at y.
 pub fn Space.draw(self, label: Label, x: Int, y: Int) -> Html {
-  Html.join(
-    List.filled_by(label.size, at => @style.line(label[at], x, y + at * @style.size, @width))
-  )
+  var lines: Html = ""
+  for at, line in label {
+    lines.add(@style.line(line, x, y + at * @style.size, @width))
+  }
+
+  lines
 }
 
 // Two labels are alike if they have the same look. SVG can't hold U+FFFE or U+FFFF, so each of them
@@ -65,7 +68,9 @@ pub fn label_all(full_names: [Text], spaces: [Space]) -> List<Label> {
 
 // The groups of two or more members that share a look.
 fn alike(members: [Size], look_of: fn(Size) -> Text) -> List<List<Size>> {
-  members.group_by(look_of).values().filter(group => group.size > 1)
+  var groups = members.group_by(look_of)
+  groups.retain((_, group) => group.size > 1)
+  groups.values()
 }
 
 // The names whose labels are alike, of those that aren't waiting for a number.

@@ -68,9 +68,13 @@ pub fn Style.cut(self, text: Str, width: Int) -> Text {
 
 // Draws one line that's no wider than `width`, with its baseline at y.
 pub fn Style.line(self, text: Str, x: Int, y: Int, width: Int) -> Html {
-  shown = @cut(text, width)
+  var shown: Text = text, natural = @width_of(text)
+  if natural > F64(width) {
+    shown = @cut(text, width)
+    natural = @width_of(shown)
+  }
+
   weight = if @is_bold { 700 } else { 400 }
-  natural = @width_of(shown)
   must_be_fitted = natural > F64(width) or arial.has_rare_letter(shown)
 
   // A browser fits the line to this length, however wide its letters really are. An attribute
