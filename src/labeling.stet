@@ -134,7 +134,7 @@ fn Draft.show(edit self, letters: [Size], space: Space) {
   }
 }
 
-// Ends each label that's still unclear with its name's position.
+// Ends each label that needs a number with its name's position, and checks that no two are alike.
 fn number_the_rest(edit drafts: List<Draft>, space: Space) {
   var taken = Set<Text>()
   for draft in drafts {

@@ -296,6 +296,11 @@ fn resolve_applicants(
   clubs: Register,
   memberships: [List<Size>],
 ) -> List<Applicant> {
+  claim if succeeds {
+    result.size == applicants.entries.size
+      and every at, applicant in result { applicant.name == applicants.entries[at].name }
+  }
+
   List.filled_by(applicants.entries.size, at => {
     entry = applicants.entries[at]
     choices = entry.resolve(name => clubs.look_up(entry.line, name))
@@ -309,6 +314,11 @@ fn resolve_clubs(
   applicants: Register,
   limit_groups: [List<Size>],
 ) -> List<Club> {
+  claim if succeeds {
+    result.size == clubs.entries.size
+      and every at, club in result { club.name == clubs.entries[at].name }
+  }
+
   List.filled_by(clubs.entries.size, at => {
     entry = clubs.entries[at]
     priorities = resolve_priorities(entry, groups, applicants)
